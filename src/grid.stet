@@ -1,0 +1,25 @@
+// Shapes as people write them: whole millionths of a degree, on a grid that wraps sideways.
+
+pub const degree = 1_000_000
+pub const quarter_turn = 90 * degree
+pub const half_turn = 180 * degree
+pub const full_turn = 360 * degree
+
+// Both ends of this range name the same meridian, which is the seam.
+pub type Longitude = Int where -half_turn <= it <= half_turn
+pub type Latitude = Int where -quarter_turn <= it <= quarter_turn
+
+pub type Direction = east | west
+pub type Pole = north | south
+
+pub data Position { lon: Longitude, lat: Latitude }
+
+pub Position is Shown {
+  fn text(self) -> Text { "[{@lon},{@lat}]" }
+}
+
+// `direction` is that of the edge from this vertex to the next.
+pub data Vertex { position: Position, direction: Direction? = none }
+
+// `pole` says which side is inside, if the outer ring goes round the world.
+pub data Polygon { outer: List<Vertex>, holes: List<List<Vertex>> = [], pole: Pole? = none }

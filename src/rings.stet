@@ -1,0 +1,88 @@
+// Unwraps a ring, by working out how far east or west each of its edges really goes.
+import ./grid { Direction, Longitude, Pole, Position, Vertex, full_turn, half_turn }
+
+// How far an edge goes to the east. It's negative if the edge goes west.
+pub type Span = Int where -full_turn <= it <= full_turn
+
+pub data Edge { from: Position, to: Position, span: Span }
+  where (from.lon + span - to.lon) % full_turn == 0
+
+pub data Ring { edges: List<Edge> }
+
+pub data AmbiguousEdge { from: Position, to: Position }
+
+// Returns none if no direction is given and the two ways round are equally long. With a direction,
+// an edge that ends on the meridian where it began goes all the way round.
+pub fn span_between(from: Longitude, to: Longitude, direction: Direction?) -> Span? {
+  claim (result is none) == (direction is none and (to - from).abs() == 180_000_000)
+  claim if result is some(span) { (from + span - to) % 360_000_000 == 0 }
+  claim if result is some(span) {
+    match direction {
+      some(:east) => span > 0
+      some(:west) => span < 0
+      none => span.abs() < 180_000_000  // No edge stretches across the world unasked.
+    }
+  }
+
+  eastward = (to - from).floor_mod(full_turn)
+  westward = eastward - full_turn
+  match direction {
+    some(:east) => if eastward == 0 { full_turn } else { eastward }
+    some(:west) => westward
+    none if eastward == half_turn => none
+    none => if eastward < half_turn { eastward } else { westward }
+  }
+}
+
+// A ring may repeat its first vertex at its end. A direction that was copied with that vertex isn't
+// a trip round the world.
+pub fn without_closing_vertex(vertices: [Vertex]) -> [Vertex] {
+  is_closed = vertices.size > 1 and vertices[0] == vertices[vertices.size - 1]
+  if is_closed { vertices[..vertices.size - 1] } else { vertices }
+}
+
+spec fn is_ambiguous(from: Vertex, to: Vertex) -> Bool {
+  from.direction is none and (to.position.lon - from.position.lon).abs() == 180_000_000
+}
+
+// Makes an edge from each vertex to the next, and from the last to the first.
+pub fn unwrap(vertices: [Vertex]) -> Ring {
+  claim succeeds == every i in 0..vertices.size {
+    not is_ambiguous(vertices[i], vertices[(i + 1) % vertices.size])
+  }
+
+  var edges = List<Edge>()
+  for i, vertex in vertices {
+    from = vertex.position
+    to = vertices[(i + 1) % vertices.size].position
+    span = span_between(from.lon, to.lon, vertex.direction) else fail AmbiguousEdge { from, to }
+    edges.push(Edge { from, to, span })
+  }
+
+  Ring { edges }
+}
+
+pub fn Ring.reversed(self) -> Ring {
+  Ring {
+    edges: @edges.reversed().map(edge => Edge { from: edge.to, to: edge.from, span: -edge.span }),
+  }
+}
+
+// How many times the ring goes round the world to the east. It circles a pole unless this is 0.
+pub fn Ring.turns(self) -> Int { @edges.sum(edge => Int(edge.span)) / full_turn }
+
+// Twice the area inside a ring that circles no pole, which is negative if the ring runs clockwise.
+// Areas are in square millionths of a degree, and doubling keeps them whole.
+pub fn Ring.doubled_area(self) -> i128 {
+  @edges.sum(edge => -i128(edge.span) * (edge.from.lat + edge.to.lat))
+}
+
+// Twice the area between a pole and a ring that goes round the world once.
+pub fn Ring.doubled_cap_area(self, pole: Pole) -> i128 {
+  hemisphere = i128(full_turn) * half_turn
+  south_of_equator = @doubled_area() * @turns()
+  match pole {
+    :north => hemisphere + south_of_equator
+    :south => hemisphere - south_of_equator
+  }
+}

@@ -1,0 +1,18 @@
+// Short ways for tests to write shapes, in whole degrees.
+import ./grid { Direction, Position, Vertex, degree }
+
+pub fn at(lon: Int, lat: Int) -> Position { Position { lon: lon * degree, lat: lat * degree } }
+
+// Reads vertices such as "0 0 east, 180 0, 90 45".
+pub fn ring(text: Str) -> List<Vertex> {
+  text.split(',').map(vertex => {
+    words = vertex.words().list()
+    numbers = words.filter_map(word => word.to_int())
+    Vertex {
+      position: at(numbers[0], numbers[1]),
+      direction: Direction.from_name(words[words.size - 1]),
+    }
+  })
+}
+
+pub fn doubled(square_degrees: Int) -> i128 { i128(square_degrees) * 2 * degree * degree }
