@@ -59,6 +59,12 @@ pub data Segment { from: Point, to: Point }
 
 pub fn Segment.reversed(self) -> Segment { Segment { from: @to, to: @from } }
 
+pub fn segments_around(ring: [Point]) -> List<Segment> {
+  List
+    .filled_by(ring.size, i => Segment { from: ring[i], to: ring[(i + 1) % ring.size] })
+    .filter(segment => segment.from != segment.to)
+}
+
 // The cross product of (b - a) and (c - a), times the three denominators.
 spec fn cross_product(a: Point, b: Point, c: Point) -> Int {
   rise_to_b = b.lat.numerator * a.lat.denominator - a.lat.numerator * b.lat.denominator

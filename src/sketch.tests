@@ -1,5 +1,6 @@
 // Short ways for tests to write shapes, in whole degrees.
 import ./grid { Direction, Position, Vertex, degree }
+import ./plane { Point, Segment }
 
 pub fn at(lon: Int, lat: Int) -> Position { Position { lon: lon * degree, lat: lat * degree } }
 
@@ -16,3 +17,11 @@ pub fn ring(text: Str) -> List<Vertex> {
 }
 
 pub fn doubled(square_degrees: Int) -> i128 { i128(square_degrees) * 2 * degree * degree }
+
+// A ring on the flat map, whose edges don't wrap.
+pub fn outline(text: Str) -> List<Point> { ring(text).map(vertex => Point.at(vertex.position)) }
+
+// The segments of outlines that are separated by semicolons.
+pub fn boundary(text: Str) -> List<Segment> {
+  text.split(';').list().flat_map(part => plane.segments_around(outline(part)))
+}
