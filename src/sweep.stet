@@ -9,6 +9,7 @@ import ./plane { Point, Segment, side }
 // Why a boundary has no clear inside. Parts of it may touch at single points.
 pub type Tangle =
   | crossing(Segment, Segment)
+  | crossing_on_seam(Point)
   | overlap(Point)     // Two segments run along each other from here.
   | inside_out(Point)  // Ground beside this point is covered twice, or is a hole in nothing.
 
