@@ -1,5 +1,6 @@
 // Short ways for tests to write shapes, in whole degrees.
-import ./grid { Direction, Position, Vertex, degree }
+import ./grid { Direction, Polygon, Position, Vertex, degree }
+import ./pieces { Piece }
 import ./plane { Point, Segment }
 
 pub fn at(lon: Int, lat: Int) -> Position { Position { lon: lon * degree, lat: lat * degree } }
@@ -24,4 +25,15 @@ pub fn outline(text: Str) -> List<Point> { ring(text).map(vertex => Point.at(ver
 // The segments of outlines that are separated by semicolons.
 pub fn boundary(text: Str) -> List<Segment> {
   text.split(';').list().flat_map(part => plane.segments_around(outline(part)))
+}
+
+// Reads an outer ring and its holes, which are separated by semicolons.
+pub fn polygon(text: Str) -> Polygon {
+  all = text.split(';').map(part => ring(part))
+  Polygon { outer: all[0], holes: copy all[1..] }
+}
+
+pub fn piece(text: Str) -> Piece {
+  all = text.split(';').map(part => outline(part))
+  Piece { outer: all[0], holes: copy all[1..] }
 }

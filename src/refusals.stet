@@ -1,0 +1,54 @@
+// The reasons why a polygon can't be split, in the user's words.
+import ./rings { AmbiguousEdge }
+import ./sweep { Tangle }
+
+pub type RingName = outer | hole(number: Int)
+
+// Rings are listed with the outer one first, and then the holes.
+pub fn RingName.at(index: Int) -> RingName {
+  if index == 0 { :outer } else { :hole(index) }
+}
+
+pub RingName is Shown {
+  fn text(self) -> Text {
+    match self {
+      :outer => "the outer ring"
+      :hole(number) => "hole {number}"
+    }
+  }
+}
+
+pub type Refusal =
+  | half_world(RingName, AmbiguousEdge)
+  | too_many_turns(RingName, Int)
+  | no_area(RingName)
+  | tangled_ring(RingName, Tangle)
+  | misplaced_hole(Tangle)
+  | only_holes
+
+fn describe(tangle: Tangle) -> Text {
+  match tangle {
+    :crossing(a, b) => "the edge {a.from} to {a.to} crosses the edge {b.from} to {b.to}"
+    :crossing_on_seam(point) => "two edges go through {point}"
+    :overlap(point) => "two edges run along each other from {point}"
+    :inside_out(point) => "there's no clear inside near {point}"
+  }
+}
+
+pub Refusal is Shown {
+  fn text(self) -> Text {
+    match self {
+      :half_world(ring, edge) =>
+        "the edge {edge.from} to {edge.to} of {ring} spans exactly half the world; "
+          + "give its direction, as in [{edge.from.lon},{edge.from.lat},\"east\"]"
+      :too_many_turns(ring, turns) => "{ring} goes round the world {turns} times"
+      :no_area(ring) => "{ring} has no area, so it's flat or crosses itself; "
+        + "an edge that's meant to go the long way, or right round the world, needs a direction"
+      :tangled_ring(ring, tangle) => "{ring} crosses or overlaps itself: {describe(tangle)}"
+      :misplaced_hole(tangle) =>
+        "each hole has to lie inside the outer ring and outside the other holes, "
+          + "but {describe(tangle)}"
+      :only_holes => "the holes leave no area"
+    }
+  }
+}

@@ -1,0 +1,88 @@
+import ./sketch { doubled, piece, polygon }
+
+const pacific: Str = "160 -20, -160 -20, -160 20, 160 20"
+const left_half: Str = "-180 -20, -160 -20, -160 20, -180 20"
+const right_half: Str = "160 -20, 180 -20, 180 20, 160 20"
+const world: Str = "-180 -90 east, 180 -90, 180 90 west, -180 90"
+
+fn pieces_of(text: Str) -> List<Piece> { split(polygon(text)).pieces }
+
+test "a box across the seam is cut in two, whichever way it's wound" {
+  text: Str = each(pacific, "160 20, -160 20, -160 -20, 160 -20")
+  expect pieces_of(text) == [piece(left_half), piece(right_half)]
+  expect split(polygon(text)).region.doubled_area() == doubled(1600)
+}
+
+test "a box that only reaches the seam is one piece, on its own side" {
+  expect pieces_of("160 -20, -180 -20, -180 20, 160 20") == [piece(right_half)]
+  expect pieces_of("180 -20, -160 -20, -160 20, 180 20") == [piece(left_half)]
+}
+
+test "each prong of a fork is a piece, and keeps its own hole" {
+  fork = "160 0, -160 0, -160 10, 170 10, 170 20, -160 20, -160 30, 160 30"
+  low = "-175 2, -170 8, -165 2"
+  high = "-175 22, -170 28, -165 22"
+  handle = "162 12, 165 18, 168 12"
+  expect pieces_of("{fork}; {handle}; {high}; {low}") == [
+    piece("-180 0, -160 0, -160 10, -180 10; {low}"),
+    piece("-180 20, -160 20, -160 30, -180 30; {high}"),
+    piece("160 0, 180 0, 180 10, 170 10, 170 20, 180 20, 180 30, 160 30; {handle}"),
+  ]
+}
+
+test "a hole across the seam becomes a notch in each piece" {
+  expect pieces_of("{pacific}; 170 -5, -170 -5, -170 5, 170 5") == [
+    piece("{left_half}, -180 5, -170 5, -170 -5, -180 -5"),
+    piece("160 -20, 180 -20, 180 -5, 170 -5, 170 5, 180 5, 180 20, 160 20"),
+  ]
+}
+
+test "a hole that touches the seam once stays a hole, and twice cuts off a piece" {
+  expect pieces_of("{pacific}; 170 -5, 170 5, 180 0")[1]
+    == piece("160 -20, 180 -20, 180 0, 180 20, 160 20; 170 -5, 170 5, 180 0")
+  expect pieces_of("{pacific}; 170 0, 180 5, 175 0, 180 -5")[2] == piece("175 0, 180 -5, 180 5")
+}
+
+test "a spiral that's wider than the world has a piece for each lap" {
+  spiral = "0 0 east, 0 20 east, 0 40, 0 44 west, 0 24 west, 0 4"
+  hole = "-1 22, 0 23, 1 22"
+  expect pieces_of("{spiral}; {hole}") == [
+    piece("-180 10, 0 20, 180 30, 180 34, 0 24, -180 14; {hole}"),
+    piece("-180 30, 0 40, 0 44, -180 34"),
+    piece("0 0, 180 10, 180 14, 0 4"),
+  ]
+}
+
+test "a mask of the whole world may have a hole across the seam" {
+  expect pieces.doubled_area(pieces_of("{world}; {pacific}")) == doubled(360 * 180 - 1600)
+  expect pieces_of("{world}; {world}") fails :only_holes
+}
+
+test "a ring with no clear inside is refused" {
+  expect pieces_of("170 0, -170 0") fails :no_area(:outer)
+  expect split(Polygon { outer: [] }) fails :no_area(:outer)
+  expect pieces_of("-180 -90, 180 -90, 180 90, -180 90") fails :no_area(:outer)
+  expect pieces_of("170 0, -160 20, -160 0, 170 10") fails :tangled_ring(:outer, _)
+  expect pieces_of("0 0, 170 0, -20 0, 20 0, 20 9, -20 9, 170 9, 0 9") fails :tangled_ring(
+    :outer, _,
+  )
+  expect pieces_of("170 0, 180 0, 180 50, 180 9") fails :tangled_ring(:outer, _)
+  expect pieces_of("{world}; 0 0, 180 0, 90 9") fails :half_world(:hole(1), _)
+}
+
+test "three edges through one fractional cut are refused" {
+  expect pieces_of(
+    "179 0, -178 1, -178 11, 179 -5, 179 -10, -178 21, -178 60, 170 60, 170 0"
+  ) fails :tangled_ring(:outer, :crossing_on_seam(_))
+}
+
+test "a hole that isn't simply inside is refused" {
+  holes: Str = each(
+    "0 0, 9 0, 9 9",
+    "170 30, -170 30, 180 40",
+    "170 0, -170 0, 175 40",
+    "165 -9, -165 -9, 180 15; 179 0, -179 0, 180 1",
+    pacific,
+  )
+  expect pieces_of("{pacific}; {holes}") fails :misplaced_hole(_)
+}
