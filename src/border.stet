@@ -1,5 +1,5 @@
 // Closes a boundary that was cut open, along the border of the flat map.
-import ./grid { half_turn, quarter_turn }
+import ./grid { Pole, half_turn, quarter_turn }
 import ./plane { Fraction, Point, Segment }
 import ./sweep { Tangle }
 
@@ -8,6 +8,14 @@ type Side = bottom | right | top | left
 
 fn corner(east: Int, north: Int) -> Point {
   Point { lon: east * half_turn, lat: Fraction.whole(north * quarter_turn) }
+}
+
+// On the grid, a pole is the whole top or bottom of the map.
+pub fn along_pole(pole: Pole) -> Segment {
+  match pole {
+    :north => Segment { from: corner(1, 1), to: corner(-1, 1) }
+    :south => Segment { from: corner(-1, -1), to: corner(1, -1) }
+  }
 }
 
 fn Side.has(self, point: Point) -> Bool {

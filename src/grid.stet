@@ -10,7 +10,11 @@ pub type Longitude = Int where -half_turn <= it <= half_turn
 pub type Latitude = Int where -quarter_turn <= it <= quarter_turn
 
 pub type Direction = east | west
-pub type Pole = north | south
+
+pub table Pole | lat: Latitude {
+  north        | quarter_turn
+  south        | -quarter_turn
+}
 
 pub data Position { lon: Longitude, lat: Latitude }
 

@@ -21,6 +21,9 @@ pub RingName is Shown {
 pub type Refusal =
   | half_world(RingName, AmbiguousEdge)
   | too_many_turns(RingName, Int)
+  | even_halves
+  | pole_not_circled
+  | only_hole_circles(RingName)
   | no_area(RingName)
   | tangled_ring(RingName, Tangle)
   | misplaced_hole(Tangle)
@@ -41,7 +44,12 @@ pub Refusal is Shown {
       :half_world(ring, edge) =>
         "the edge {edge.from} to {edge.to} of {ring} spans exactly half the world; "
           + "give its direction, as in [{edge.from.lon},{edge.from.lat},\"east\"]"
-      :too_many_turns(ring, turns) => "{ring} goes round the world {turns} times"
+      :too_many_turns(ring, turns) =>
+        "{ring} goes round the world {turns} times, so it crosses itself"
+      :even_halves => "the outer ring divides the world into equal halves; "
+        + `say which is inside, with "pole":"north" or "pole":"south"`
+      :pole_not_circled => "a pole is given, but the outer ring doesn't go round the world"
+      :only_hole_circles(ring) => "{ring} goes round the world, but the outer ring doesn't"
       :no_area(ring) => "{ring} has no area, so it's flat or crosses itself; "
         + "an edge that's meant to go the long way, or right round the world, needs a direction"
       :tangled_ring(ring, tangle) => "{ring} crosses or overlaps itself: {describe(tangle)}"

@@ -1,10 +1,16 @@
 // A polygon once it's unwrapped, and it's known which side of each ring is the inside.
-import ./grid { Polygon, Vertex }
+import ./grid { Pole, Polygon, Vertex }
 import ./refusals { Refusal, RingName }
 import ./rings { Ring }
 
-// The first ring is the outer one. Each runs the way that it was written.
-pub data Region { rings: List<Ring> }
+// What settled which side of the outer ring is the inside. The first that applies is used.
+pub type PoleReason = given | has_circling_hole | touched | smaller_side
+
+pub data Cap { pole: Pole, reason: PoleReason }
+
+// The first ring is the outer one. Each runs the way that it was written. Every ring that goes
+// round the world encloses the cap's pole.
+pub data Region { rings: List<Ring>, cap: Cap? }
 
 fn unwrap(vertices: [Vertex], name: RingName) -> Ring {
   rings.unwrap(rings.without_closing_vertex(vertices)) catch edge {
@@ -12,20 +18,62 @@ fn unwrap(vertices: [Vertex], name: RingName) -> Ring {
   }
 }
 
+fn cap_of(outer: Ring, holes: [Ring], given: Pole?) -> Cap? {
+  circling_hole = holes.find_where(hole => hole.turns() != 0)
+  if outer.turns() == 0 {
+    if circling_hole is some(index) { fail Refusal.only_hole_circles(:hole(index + 1)) }
+    if given is not none { fail Refusal.pole_not_circled }
+    return none
+  }
+
+  if given is some(pole) { return Cap { pole, reason: :given } }
+
+  north = outer.doubled_cap_area(:north)
+  if circling_hole is some(index) {
+    pole: Pole = if holes[index].doubled_cap_area(:north) < north { :north } else { :south }
+    return Cap { pole, reason: :has_circling_hole }
+  }
+
+  if Pole.all.filter(each => outer.touches(each)) is [pole] {
+    return Cap { pole, reason: :touched }
+  }
+
+  south = outer.doubled_cap_area(:south)
+  if north == south { fail Refusal.even_halves }
+  Cap { pole: if north < south { :north } else { :south }, reason: :smaller_side }
+}
+
 pub fn Region.new(polygon: Polygon) -> Region {
   var unwrapped: List<Ring> = [unwrap(polygon.outer, :outer)]
   for index, hole in polygon.holes { unwrapped.push(unwrap(hole, :hole(index + 1))) }
   for index, ring in unwrapped {
     turns = ring.turns().abs()
-    if turns > 0 { fail Refusal.too_many_turns(RingName.at(index), turns) }
+    if turns > 1 { fail Refusal.too_many_turns(RingName.at(index), turns) }
   }
 
-  Region { rings: unwrapped }
+  cap = cap_of(unwrapped[0], unwrapped[1..], polygon.pole)
+  Region { rings: unwrapped, cap }
 }
 
-pub fn Region.has_inside_on_left(self, ring: Ring) -> Bool { ring.doubled_area() > 0 }
+pub fn Region.pole_inside(self, ring: Ring) -> Pole? {
+  if ring.turns() == 0 { none } else { @cap?.pole }
+}
 
-pub fn Region.doubled_area_inside(self, ring: Ring) -> i128 { ring.doubled_area().abs() }
+pub fn Region.has_inside_on_left(self, ring: Ring) -> Bool {
+  match @pole_inside(ring) {
+    some(:north) => ring.turns() > 0
+    some(:south) => ring.turns() < 0
+    none => ring.doubled_area() > 0
+  }
+}
+
+pub fn Region.doubled_area_inside(self, ring: Ring) -> i128 {
+  if @pole_inside(ring) is some(pole) {
+    ring.doubled_cap_area(pole)
+  } else {
+    ring.doubled_area().abs()
+  }
+}
 
 pub fn Region.doubled_area(self) -> i128 {
   @doubled_area_inside(@rings[0]) - @rings[1..].sum(hole => @doubled_area_inside(hole))

@@ -71,6 +71,8 @@ pub fn Ring.reversed(self) -> Ring {
 // How many times the ring goes round the world to the east. It circles a pole unless this is 0.
 pub fn Ring.turns(self) -> Int { @edges.sum(edge => Int(edge.span)) / full_turn }
 
+pub fn Ring.touches(self, pole: Pole) -> Bool { @edges.any(edge => edge.from.lat == pole.lat) }
+
 // Twice the area inside a ring that circles no pole, which is negative if the ring runs clockwise.
 // Areas are in square millionths of a degree, and doubling keeps them whole.
 pub fn Ring.doubled_area(self) -> i128 {

@@ -15,7 +15,8 @@ pub data Split { region: Region, pieces: List<Piece> }
 fn flat_boundary(region: Region, ring: Ring) -> List<Segment> {
   oriented = if region.has_inside_on_left(ring) { ring } else { ring.reversed() }
   segments = oriented.edges.flat_map(seam.cut)
-  loose = segments.filter(border.runs_backward_along)
+  var loose = segments.filter(border.runs_backward_along)
+  if region.pole_inside(ring) is some(pole) { loose.push(border.along_pole(pole)) }
   border.close(segments.filter(segment => not border.runs_backward_along(segment)), loose)
 }
 

@@ -86,3 +86,45 @@ test "a hole that isn't simply inside is refused" {
   )
   expect pieces_of("{pacific}; {holes}") fails :misplaced_hole(_)
 }
+
+fn around(pole: grid.Pole, text: Str) -> List<Piece> {
+  split(Polygon { ..polygon(text), pole }).pieces
+}
+
+test "a ring round the world encloses its smaller side, whichever way it's wound" {
+  way = each("east", "west")
+  expect pieces_of("0 60 {way}") == [piece("-180 60, 0 60, 180 60, 180 90, -180 90")]
+  expect pieces_of("180 -60 {way}") == [piece("-180 -90, 180 -90, 180 -60, -180 -60")]
+}
+
+test "a given pole decides, and the equator needs one" {
+  expect around(:south, "180 60 east") == [piece("-180 -90, 180 -90, 180 60, -180 60")]
+  expect around(:north, "180 0 west") == [piece("-180 0, 180 0, 180 90, -180 90")]
+  expect pieces_of("180 0 west") fails :even_halves
+}
+
+test "a cap that's already slit to its pole keeps that pole, even if it's the larger side" {
+  expect pieces_of("-180 10 east, 180 10, 180 -90, -180 -90")
+    == [piece("-180 -90, 180 -90, 180 10, -180 10")]
+}
+
+test "a hole round the world leaves a band, whichever ring is the outer one" {
+  band = piece("-180 10, 180 10, 180 20, -180 20")
+  expect pieces_of("180 10 east; 180 20 east") == [band]
+  expect pieces_of("180 20 east; 180 10 west") == [band]
+}
+
+test "a ring may run along the pole that it circles" {
+  expect pieces_of("180 60, -10 90, 10 90")
+    == [piece("-180 60, -10 90, -180 90"), piece("10 90, 180 60, 180 90")]
+  expect pieces_of("0 -60, 170 -90, -170 -90") == [piece("-170 -90, 170 -90, 0 -60")]
+}
+
+test "rings that disagree about the poles are refused" {
+  expect pieces_of("0 60 east, 0 70 east") fails :too_many_turns(:outer, 2)
+  expect around(:north, pacific) fails :pole_not_circled
+  expect pieces_of("{pacific}; 0 0 east") fails :only_hole_circles(:hole(1))
+  expect around(:north, "0 20 east; 0 10 east") fails :misplaced_hole(_)
+  expect pieces_of("0 20 east; 0 30 east; 0 10 east") fails :misplaced_hole(_)
+  expect pieces_of("0 90 east") fails :no_area(:outer)
+}
