@@ -41,6 +41,10 @@ pub fn Point.at(position: Position) -> Point {
   Point { lon: position.lon, lat: Fraction.whole(position.lat) }
 }
 
+pub fn Point.position(self) -> Position? {
+  if @lat.is_whole() { Position { lon: @lon, lat: @lat.numerator } } else { none }
+}
+
 pub fn Point.is_on_seam(self) -> Bool { @lon.abs() == half_turn }
 
 // Orders points from west to east, and then from south to north.
@@ -58,6 +62,13 @@ pub Point is Shown {
 pub data Segment { from: Point, to: Point }
 
 pub fn Segment.reversed(self) -> Segment { Segment { from: @to, to: @from } }
+
+pub fn Segment.span(self) -> Int { @to.lon - @from.lon }
+
+// The same boundary, with its area on the other side.
+pub fn inside_out(boundary: [Segment]) -> List<Segment> {
+  boundary.map(segment => segment.reversed())
+}
 
 pub fn segments_around(ring: [Point]) -> List<Segment> {
   List

@@ -1,4 +1,5 @@
-// The reasons why a polygon can't be split, in the user's words.
+// The reasons why a polygon can't be split, or pieces can't be joined, in the user's words.
+import ./plane { Point }
 import ./rings { AmbiguousEdge }
 import ./sweep { Tangle }
 
@@ -57,6 +58,21 @@ pub Refusal is Shown {
         "each hole has to lie inside the outer ring and outside the other holes, "
           + "but {describe(tangle)}"
       :only_holes => "the holes leave no area"
+    }
+  }
+}
+
+pub type JoinRefusal = bad_piece(number: Int, Refusal) | overlapping(Tangle) | unmatched_cut(Point)
+
+pub JoinRefusal is Shown {
+  fn text(self) -> Text {
+    match self {
+      :bad_piece(number, :no_area(ring)) => "piece {number}: {ring} has no area"
+      :bad_piece(number, refusal) => "piece {number}: {refusal}"
+      :overlapping(tangle) =>
+        "pieces may only share edges at the seam, and may not overlap, but {describe(tangle)}"
+      :unmatched_cut(point) =>
+        "the cut at {point} doesn't continue in a straight edge across the seam"
     }
   }
 }

@@ -59,14 +59,6 @@ pub fn Region.pole_inside(self, ring: Ring) -> Pole? {
   if ring.turns() == 0 { none } else { @cap?.pole }
 }
 
-pub fn Region.has_inside_on_left(self, ring: Ring) -> Bool {
-  match @pole_inside(ring) {
-    some(:north) => ring.turns() > 0
-    some(:south) => ring.turns() < 0
-    none => ring.doubled_area() > 0
-  }
-}
-
 pub fn Region.doubled_area_inside(self, ring: Ring) -> i128 {
   if @pole_inside(ring) is some(pole) {
     ring.doubled_cap_area(pole)

@@ -34,6 +34,14 @@ pub fn span_between(from: Longitude, to: Longitude, direction: Direction?) -> Sp
   }
 }
 
+// The vertex that starts this edge, with a direction only if the edge needs one.
+pub fn Edge.vertex(self) -> Vertex {
+  claim result.position == @from and span_between(@from.lon, @to.lon, result.direction) == @span
+
+  if @span.abs() < half_turn { return Vertex { position: @from } }
+  Vertex { position: @from, direction: if @span > 0 { :east } else { :west } }
+}
+
 // A ring may repeat its first vertex at its end. A direction that was copied with that vertex isn't
 // a trip round the world.
 pub fn without_closing_vertex(vertices: [Vertex]) -> [Vertex] {
@@ -77,6 +85,15 @@ pub fn Ring.touches(self, pole: Pole) -> Bool { @edges.any(edge => edge.from.lat
 // Areas are in square millionths of a degree, and doubling keeps them whole.
 pub fn Ring.doubled_area(self) -> i128 {
   @edges.sum(edge => -i128(edge.span) * (edge.from.lat + edge.to.lat))
+}
+
+// `pole` is the one that the ring encloses, if any.
+pub fn Ring.has_inside_on_left(self, pole: Pole?) -> Bool {
+  match pole {
+    some(:north) => @turns() > 0
+    some(:south) => @turns() < 0
+    none => @doubled_area() > 0
+  }
 }
 
 // Twice the area between a pole and a ring that goes round the world once.

@@ -1,4 +1,4 @@
-// Cuts one edge at the seam.
+// Cuts one edge at the seam, and mends such a cut.
 import ./grid { Longitude, full_turn, half_turn }
 import ./plane { Fraction, Point, Segment }
 import ./rings { Edge }
@@ -88,4 +88,18 @@ pub fn cut(edge: Edge) -> List<Segment> {
       to: Point { lon: end - 2 * border, lat: end_lat },
     },
   ]
+}
+
+// Returns the edge whose cut gives these two segments, if there is one.
+pub fn mend(first: Segment, second: Segment) -> Edge? {
+  claim if result is some(edge) { cut(edge) == [first, second] }
+
+  span = first.span() + second.span()
+  if (first.to.lon - second.from.lon).abs() != full_turn or span.abs() > full_turn { return none }
+  edge = Edge { from: try first.from.position(), to: try second.to.position(), span }
+  if cut(edge) == [first, second] { edge } else { none }
+}
+
+pub proof fn mending_undoes_a_cut(edge: Edge) {
+  claim if cut(edge) is [first, second] { mend(first, second) == edge }
 }

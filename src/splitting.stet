@@ -1,6 +1,6 @@
 // Splits a polygon into pieces that a flat map can draw.
 import ./border
-import ./grid { Polygon }
+import ./grid { Pole, Polygon }
 import ./pieces { Piece }
 import ./plane { Segment }
 import ./refusals { Refusal, RingName }
@@ -12,11 +12,11 @@ import ./sweep
 pub data Split { region: Region, pieces: List<Piece> }
 
 // The boundary, on the flat map, of what's inside one ring.
-fn flat_boundary(region: Region, ring: Ring) -> List<Segment> {
-  oriented = if region.has_inside_on_left(ring) { ring } else { ring.reversed() }
+fn flat_boundary(ring: Ring, inside: Pole?) -> List<Segment> {
+  oriented = if ring.has_inside_on_left(inside) { ring } else { ring.reversed() }
   segments = oriented.edges.flat_map(seam.cut)
   var loose = segments.filter(border.runs_backward_along)
-  if region.pole_inside(ring) is some(pole) { loose.push(border.along_pole(pole)) }
+  if inside is some(pole) { loose.push(border.along_pole(pole)) }
   border.close(segments.filter(segment => not border.runs_backward_along(segment)), loose)
 }
 
@@ -26,15 +26,13 @@ fn faces_of(region: Region) -> List<List<Segment>> {
   for index, ring in region.rings {
     name = RingName.at(index)
     if region.doubled_area_inside(ring) == 0 { fail Refusal.no_area(name) }
-    faces = sweep.faces(flat_boundary(region, ring)) catch tangle {
+    faces = sweep.faces(flat_boundary(ring, region.pole_inside(ring))) catch tangle {
       fail Refusal.tangled_ring(name, tangle)
     }
 
     if region.rings.size == 1 { return faces }
     for face in faces {
-      for segment in face {
-        boundary.push(if name is :outer { segment } else { segment.reversed() })
-      }
+      boundary.append(if name is :outer { face } else { plane.inside_out(face) })
     }
   }
 
