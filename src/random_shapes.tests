@@ -1,0 +1,149 @@
+// Grows polygons by random edits, and compares each one's split and join with the model.
+import random { Rng }
+import ./bounds { Bounds }
+import ./grid {
+  Direction, Pole, Polygon, Position, Vertex, degree, full_turn, half_turn, quarter_turn,
+}
+import ./joining { join }
+import ./model { Spot }
+import ./pieces { Piece }
+import ./splitting { split }
+
+// Coordinates are multiples of `step`.
+type Grower { rng: Rng, step: Int }
+
+fn Grower.offset(edit self, limit: Int) -> Int {
+  steps = limit / @step
+  (@rng.below(2 * steps + 1) - steps) * @step
+}
+
+fn on_map(lon: Int) -> Int {
+  if lon.abs() > half_turn { lon - lon.sign() * full_turn } else { lon }
+}
+
+fn Grower.vertex_near(edit self, center: Position, reach: Int) -> Vertex {
+  lon = on_map(center.lon + @offset(reach))
+  lat = center.lat + @offset(reach)
+  if lat.abs() > quarter_turn { return @vertex_near(center, reach) }
+  Vertex { position: Position { lon, lat }, direction: Direction.all.get(@rng.below(12)) }
+}
+
+fn Grower.ring(edit self, reach: Int) -> List<Vertex> {
+  center = @vertex_near(Position { lon: 0, lat: 0 }, half_turn).position
+  List.filled_by(1 + @rng.below(4), _ => @vertex_near(center, reach))
+}
+
+fn Grower.add_vertex(edit self, edit ring: List<Vertex>) {
+  at = @rng.below(ring.size)
+  ring.insert(at, @vertex_near(ring[at].position, quarter_turn))
+}
+
+fn Grower.edited(edit self, take polygon: Polygon) -> Polygon {
+  match @rng.below(4) {
+    _ if polygon.outer.is_empty() => polygon.outer = @ring(half_turn)
+    0 => @add_vertex(edit polygon.outer)
+    1 if not polygon.holes.is_empty() => {
+      hole = @rng.below(polygon.holes.size)
+      @add_vertex(edit polygon.holes[hole])
+    }
+    else => polygon.holes.push(@ring(45 * degree))
+  }
+
+  pole = polygon.pole else Pole.all[@rng.below(2)]
+  Polygon { ..polygon, pole: if model.circles_pole(polygon.outer) { pole } else { none } }
+}
+
+fn Grower.spot(edit self) -> Spot {
+  Spot { x: (@rng.float() - 0.5) * F64(full_turn), y: (@rng.float() - 0.5) * F64(half_turn) }
+}
+
+fn try_split(polygon: Polygon) -> List<Piece>? {
+  result = split(polygon) catch _ { return none }
+  result.pieces
+}
+
+fn box_holds(box: Bounds, spot: Spot) -> Bool {
+  past_west = F64(box.arc.west) <= spot.x
+  short_of_east = spot.x <= F64(box.arc.east)
+  is_in_arc = if box.arc.west < box.arc.east {
+    past_west and short_of_east
+  } else {
+    past_west or short_of_east
+  }
+
+  is_in_arc and F64(box.south) <= spot.y <= F64(box.north)
+}
+
+fn Grower.check_pieces(edit self, polygon: Polygon, found: [Piece]) {
+  joined = join(found)
+  box = Bounds.around(found)
+  for _ in 0..20 {
+    spot = @spot()
+    cover = model.cover(polygon, spot)
+    expect found.all(piece => model.drawn_cover(piece, spot) >= 0)  // No hole is outside its piece.
+    expect found.sum(piece => model.drawn_cover(piece, spot)) == cover
+    expect joined.sum(each => model.cover(each, spot)) == cover
+    expect cover == 0 or box_holds(box, spot)
+  }
+
+  again = joined.flat_map(each => split(each).pieces)
+  expect again.size == found.size
+  expect pieces.doubled_area(again) == pieces.doubled_area(found)
+}
+
+// Passes `judge` each polygon that's tried, with its pieces unless it's refused.
+fn grow<E>(seed: u64, step: Int, judge: fn(Polygon, List<Piece>?) fails E) {
+  var grower = Grower { rng: random.new(seed), step }, polygon = Polygon { outer: [] }
+  for _ in 0..60 {
+    candidate = grower.edited(polygon)
+    outcome = try_split(candidate)
+    judge(candidate, outcome)
+    if outcome is some(found) {
+      grower.check_pieces(candidate, found)
+      polygon = candidate
+    }
+  }
+}
+
+fn positions(ring: [Vertex]) -> List<(Int, Int)> {
+  ring.map(vertex => (Int(vertex.position.lon), Int(vertex.position.lat))).sorted()
+}
+
+test "on the full grid, just the valid polygons are split, and each joins to its own vertices" (
+  seed: u64,
+) {
+  grow(seed, 1, (polygon, outcome) => {
+    expect (outcome is not none) == model.is_valid(polygon)
+    if outcome is some(found) {
+      joined = join(found)
+      expect joined.size == 1
+      expect positions(joined[0].outer + joined[0].holes.flat_map(hole => hole))
+        == positions(polygon.outer + polygon.holes.flat_map(hole => hole))
+      expect joined[0].holes.size == polygon.holes.size
+    }
+  })
+}
+
+fn moved_east(ring: [Vertex], distance: Int) -> List<Vertex> {
+  ring.map(vertex => {
+    Vertex {
+      ..vertex,
+      position: Position { ..vertex.position, lon: on_map(vertex.position.lon + distance) },
+    }
+  })
+}
+
+// Here rings often touch each other, the seam and the poles.
+test "on a coarse grid, meeting the seam never gets a polygon refused" (seed: u64) {
+  grow(seed, each(15, 30, 45) * degree, (polygon, outcome) => {
+    clear_of_seam = Polygon {
+      ..polygon,
+      outer: moved_east(polygon.outer, 7),
+      holes: polygon.holes.map(hole => moved_east(hole, 7)),
+    }
+
+    if try_split(clear_of_seam) is some(moved) {
+      expect outcome is some(found) and pieces.doubled_area(found) == pieces.doubled_area(moved)
+    }
+  })
+}
