@@ -18,6 +18,10 @@ pub table Pole | lat: Latitude {
 
 pub data Position { lon: Longitude, lat: Latitude }
 
+pub fn Position.is_same_place(self, other: Position) -> Bool {
+  (@lon - other.lon) % full_turn == 0 and @lat == other.lat
+}
+
 pub Position is Shown {
   fn text(self) -> Text { "[{@lon},{@lat}]" }
 }

@@ -9,7 +9,15 @@ const world = 360_000_000
 data Line { x1: Int, y1: Int, x2: Int, y2: Int }
 
 fn lines(ring: [Vertex]) -> List<Line> {
-  size = if ring.size > 1 and ring[0] == ring[ring.size - 1] { ring.size - 1 } else { ring.size }
+  starts = ring.map(
+    vertex => (vertex.position.lon.floor_mod(world), vertex.position.lat, vertex.direction)
+  )
+  size = if ring.size > 1 and starts[0] == starts[ring.size - 1] {
+    ring.size - 1
+  } else {
+    ring.size
+  }
+
   List.filled_by(size, i => {
     (from, to) = (ring[i].position, ring[(i + 1) % size].position)
     ends = List

@@ -43,9 +43,11 @@ pub fn Edge.vertex(self) -> Vertex {
 }
 
 // A ring may repeat its first vertex at its end. A direction that was copied with that vertex isn't
-// a trip round the world.
+// a trip round the world, even if the seam goes by its other name there.
 pub fn without_closing_vertex(vertices: [Vertex]) -> [Vertex] {
-  is_closed = vertices.size > 1 and vertices[0] == vertices[vertices.size - 1]
+  [first, .., last] = vertices else return vertices
+  repeats_direction = first.direction is not none and first.direction == last.direction
+  is_closed = first == last or (repeats_direction and first.position.is_same_place(last.position))
   if is_closed { vertices[..vertices.size - 1] } else { vertices }
 }
 

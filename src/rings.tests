@@ -25,6 +25,7 @@ test "an edge between the seam's two names has no width, unless its direction is
 
 test "a closing vertex adds no edge" {
   expect spans("0 0 east, 180 0, 90 10, 0 0 east") == [180, -90, -90]
+  expect spans("-180 0 east, 0 0, -90 10, 180 0 east") == [180, -90, -90]
 }
 
 test "a ring across the seam has its small area, and circles no pole" {
