@@ -1,0 +1,28 @@
+// Each command, from the bytes that it reads to the text that it prints.
+import ./explaining
+import ./reading
+import ./shapes { Refused, SplitShape }
+import ./writing
+
+fn split_all(input: [u8]) -> List<SplitShape> {
+  var done = List<SplitShape>()
+  for index, shape in reading.whole_shapes(input) {
+    done.push(shape.split() catch refused {
+      fail Refused { message: "{shapes.label(index, shape.name)}: {refused.message}" }
+    })
+  }
+
+  done
+}
+
+pub fn split(input: [u8]) -> Text { writing.split_shapes(split_all(input)) }
+
+pub fn explain(input: [u8]) -> Text {
+  var text = ""
+  for index, shape in split_all(input) {
+    text.add("{shapes.label(index, shape.name)}\n")
+    for sentence in explaining.explain(shape) { text.add("  {sentence}\n") }
+  }
+
+  text
+}

@@ -1,0 +1,35 @@
+import ./sketch { polygon }
+
+fn explained(text: Str) -> List<Text> {
+  explain(shapes.Shape { name: none, polygons: [polygon(text)] }.split())
+}
+
+test "angles are shown exactly" {
+  expect [longitude(-179_500_000), longitude(0), latitude(1), latitude(-10_000_000)]
+    == ["179.5°W", "0°", "0.000001°N", "10°S"]
+}
+
+test "a shape that's clear of the seam has no edge to explain" {
+  expect explained("0 0, 10 0, 0 10; 1 1, 2 1, 1 2") == [
+    "Polygon 1: the outer ring circles no pole.",
+    "Polygon 1: it is drawn as 1 piece, with 1 hole.",
+    "The narrowest box is 10° wide, from 0° east to 10°E, and from 0° to 10°N.",
+    "The grid area is exactly 49500000000000 square millionths of a degree, before and after splitting.",
+  ]
+}
+
+test "the seam's wrong name is explained, though nothing is cut" {
+  expect explained("170 0, -180 0, 170 10")[0].ends_with(
+    "goes 10° east, but a flat map would draw it going 350° west. It only touches the seam, so it needs no cut."
+  )
+}
+
+test "the choice of a pole is explained" {
+  cap = explained("0 -60 east")
+  expect cap.has(
+    "Polygon 1: the outer ring circles the south pole, which is inside because that side is the smaller."
+  )
+  expect cap.has("The narrowest box goes right round the world, from 90°S to 60°S.")
+  expect explained("0 10 east; 0 20 east")
+    .has("Polygon 1: hole 1 goes round the world, which leaves a band.")
+}
