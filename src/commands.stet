@@ -1,7 +1,7 @@
 // Each command, from the bytes that it reads to the text that it prints.
 import ./explaining
 import ./reading
-import ./shapes { Refused, SplitShape }
+import ./shapes { Refused, Shape, SplitShape }
 import ./writing
 
 fn split_all(input: [u8]) -> List<SplitShape> {
@@ -25,4 +25,15 @@ pub fn explain(input: [u8]) -> Text {
   }
 
   text
+}
+
+pub fn join(input: [u8]) -> Text {
+  var done = List<Shape>()
+  for index, shape in reading.pieced_shapes(input) {
+    done.push(shape.join() catch refused {
+      fail Refused { message: "{shapes.label(index, shape.name)}: {refused.message}" }
+    })
+  }
+
+  writing.whole_shapes(done)
 }

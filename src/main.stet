@@ -11,6 +11,7 @@ import ./shapes { Refused }
 type Command =
   | split(Input)    // cut shapes into pieces that a flat map can draw
   | explain(Input)  // say why a flat map draws shapes wrongly, and how they're split
+  | join(Input)     // put the pieces that split printed together again
 
 data Input { file: cli.FileOrDash? }
 
@@ -23,6 +24,7 @@ fn run(command: Command) -> Text {
   match command {
     :split(options) => commands.split(read(options.file))
     :explain(options) => commands.explain(read(options.file))
+    :join(options) => commands.join(read(options.file))
   }
 }
 

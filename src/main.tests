@@ -3,7 +3,7 @@ import tasks
 import server/scenarios { CommandResult, run_command, start_command }
 
 const wedge: Str = embed "../examples/wedge.json"
-
+const gallery: Str = embed "../examples/gallery.json"
 const wedge_pieces: Str = embed "../test/wedge.pieces.json"
 
 fn with_tool(scene: fn()) {
@@ -72,13 +72,48 @@ test "malformed input is refused, with its place" with scenarios {
   })
 }
 
+test "join undoes split, and starts each ring at its least vertex" with scenarios {
+  with_tool(() => {
+    joined = run_command("join", input: run_command("split", input: gallery).stdout)
+    expect json.equals(joined.stdout, gallery)
+    expect run_command("join", input: wedge_pieces).stdout
+      .contains(`{"outer":[[-160000000,10000000],[170000000,20000000],[170000000,0]]}`)
+  })
+}
+
+fn one_piece(point: Str, more: Str = "") -> Text {
+  `{"shapes":[{"pieces":[{"outer":[[179999999,0],[180000000,0],` + point + "]}]" + more + "}]}"
+}
+
+test "join refuses pieces that aren't all there" with scenarios {
+  with_tool(() => {
+    expect refusal("join", one_piece(`[180000000,"2/6"]`))
+      == `shape 1: polygon 1: the cut at [180000000,"1/3"] doesn't continue in a straight edge across the seam`
+    expect refusal("join", one_piece("[180000000,1]", `,"area":"1"`))
+      .starts_with(`shape 1: the pieces have an area of 0.5, and not the stated "1"`)
+    expect run_command("join", input: one_piece("[180000000,1]")).exit_code == 0
+  })
+}
+
+test "join refuses a fraction that no cut could have" with scenarios {
+  with_tool(() => {
+    expect refusal("join", one_piece(`[0,"1/3"]`)).contains("only on the seam")
+    for fraction in [
+      "1/0", "1/-3", "1/360000001", "270000001/3", "99999999999999999999/7", "x", "1/",
+    ] {
+      expect refusal("join", one_piece("[180000000,\"{fraction}\"]")).contains("must be a latitude")
+    }
+  })
+}
+
 test "damaged input doesn't crash or hang the program" (position: u16, new_byte: u8?) {
-  var input = copy wedge.bytes
+  is_join = each(false, true)
+  var input = copy (if is_join { wedge_pieces } else { wedge }).bytes
   index = Int(position) % input.size
   if new_byte is some(byte) { input[index] = byte } else { input.truncate(index) }
   _ = tasks.isolated(
     limits: tasks.Limits { cpu: :total(1s), memory: 1 << 28 },
-    () => commands.split(input) catch _ { "" },
+    () => (if is_join { commands.join(input) } else { commands.split(input) }) catch _ { "" },
   )
 }
 

@@ -2,10 +2,16 @@
 import json
 import ./bounds { Bounds }
 import ./grid { Polygon }
+import ./joining
+import ./pieces { Piece }
 import ./splitting { Split }
 
 pub data Shape { name: Text?, polygons: List<Polygon> } where not polygons.is_empty()
 pub data SplitShape { name: Text?, polygons: List<Split>, bounds: Bounds }
+
+// Only pieces with the same polygon number are joined, so neighbors across the seam stay apart.
+pub data NumberedPiece { polygon: Int, piece: Piece }
+pub data PiecedShape { name: Text?, pieces: List<NumberedPiece>, area: Text? }
 
 // Says which polygon is at fault, and why.
 pub data Refused { message: Text }
@@ -29,6 +35,30 @@ pub fn SplitShape.area(self) -> Text {
 
 fn halved(doubled: i128) -> Text {
   if doubled % 2 == 0 { "{doubled / 2}" } else { "{doubled / 2}.5" }
+}
+
+pub fn PiecedShape.join(self) -> Shape {
+  require not @pieces.is_empty()
+
+  var polygons = List<Polygon>(), doubled_area: i128 = 0
+  for number, group in @pieces.group_by(numbered => numbered.polygon) {
+    parts = group.map(numbered => numbered.piece)
+    polygons.append(joining.join(parts) catch refusal {
+      fail Refused { message: "polygon {number}: {refusal}" }
+    })
+
+    doubled_area += pieces.doubled_area(parts) else panic("pieces that join have a whole area")
+  }
+
+  // Without this, losing a piece whose cuts are whole numbers would go unnoticed.
+  if @area is some(stated) and stated != halved(doubled_area) {
+    fail Refused {
+      message: "the pieces have an area of {halved(doubled_area)}, and not the stated {json.quote(stated)}; "
+        + `if they were changed on purpose, leave out "area"`,
+    }
+  }
+
+  Shape { name: @name, polygons }
 }
 
 // What a message calls the shape at this index of the input.

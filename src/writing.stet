@@ -2,9 +2,10 @@
 import json
 import ./bounds { Bounds }
 import ./explaining
+import ./grid { Polygon, Vertex }
 import ./pieces { Piece }
 import ./plane { Point }
-import ./shapes { SplitShape }
+import ./shapes { Shape, SplitShape }
 
 // Puts each item, which is already JSON, on a line of its own.
 fn indented(items: [Text], depth: Int) -> Text {
@@ -56,3 +57,26 @@ fn split_shape(shape: SplitShape) -> Text {
 }
 
 pub fn split_shapes(all: [SplitShape]) -> Text { document(all.map(split_shape)) }
+
+fn vertex_array(vertex: Vertex) -> Text {
+  direction = vertex.direction else return vertex.position.text()
+  "[{vertex.position.lon},{vertex.position.lat},\"{direction.name}\"]"
+}
+
+fn ring(vertices: [Vertex]) -> Text { json.raw_list(vertices.map(vertex_array)) }
+
+fn polygon_object(polygon: Polygon) -> Text {
+  var object = json.object().raw("outer", ring(polygon.outer))
+  if not polygon.holes.is_empty() {
+    object = object.raw_list("holes", polygon.holes.map(hole => ring(hole)))
+  }
+
+  if polygon.pole is some(pole) { object = object.text("pole", pole.name) }
+  object.finish()
+}
+
+pub fn whole_shapes(all: [Shape]) -> Text {
+  document(all.map(shape => {
+    shape_object(shape.name, [list_member("polygons", shape.polygons.map(polygon_object))])
+  }))
+}

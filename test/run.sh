@@ -22,6 +22,9 @@ echo '{"shapes":[{"polygons":[{"outer":[[179999999,0],[-179999998,1],[179999999,
 expect_exit 0 "$PROGRAM" split in
 expect_text out '[180000000,"1/3"]'
 expect_text out '[-180000000,"1/3"]'
+mv out pieces
+expect_exit 0 "$PROGRAM" join < pieces
+expect_text out '{"outer":[[-179999998,1],[179999999,2],[179999999,0]]}'
 
 expect_exit 2 "$PROGRAM" split missing
 expect_text err 'no such file or folder'
