@@ -1,5 +1,6 @@
 // Each command, from the bytes that it reads to the text that it prints.
 import ./explaining
+import ./geojson
 import ./reading
 import ./shapes { Refused, Shape, SplitShape }
 import ./writing
@@ -16,6 +17,8 @@ fn split_all(input: [u8]) -> List<SplitShape> {
 }
 
 pub fn split(input: [u8]) -> Text { writing.split_shapes(split_all(input)) }
+
+pub fn split_to_geojson(input: [u8]) -> Text { geojson.feature_collection(split_all(input)) }
 
 pub fn explain(input: [u8]) -> Text {
   var text = ""

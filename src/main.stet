@@ -9,19 +9,26 @@ import ./shapes { Refused }
 // Splits map shapes at the date line, and joins them again. Shapes are JSON, in whole millionths of
 // a degree, and are read from standard input if no file is named.
 type Command =
-  | split(Input)    // cut shapes into pieces that a flat map can draw
-  | explain(Input)  // say why a flat map draws shapes wrongly, and how they're split
-  | join(Input)     // put the pieces that split printed together again
+  | split(SplitOptions)  // cut shapes into pieces that a flat map can draw
+  | explain(Input)       // say why a flat map draws shapes wrongly, and how they're split
+  | join(Input)          // put the pieces that split printed together again
 
 data Input { file: cli.FileOrDash? }
 
+data SplitOptions {
+  file: cli.FileOrDash?,
+  geojson: Bool,  // print GeoJSON in degrees, which rounds the cuts and can't be joined
+}
+
 Command is cli.Cli
+SplitOptions is cli.Cli { file as "FILE" }
 Input is cli.Cli { file as "FILE" }
 
 fn read(file: cli.FileOrDash?) -> List<u8> { io.reader_or_stdin(file?.path()).read_all() }
 
 fn run(command: Command) -> Text {
   match command {
+    :split(options) if options.geojson => commands.split_to_geojson(read(options.file))
     :split(options) => commands.split(read(options.file))
     :explain(options) => commands.explain(read(options.file))
     :join(options) => commands.join(read(options.file))

@@ -36,6 +36,20 @@ test "explain prints only the explanation" with scenarios {
   })
 }
 
+test "--geojson prints closed rings in degrees" with scenarios {
+  with_tool(() => {
+    collection = json.parse(run_command("split --geojson in").stdout)
+    expect collection.at("type").text() == "FeatureCollection"
+    feature = collection.at("features").item(0)
+    expect feature.at("properties").at("name").text() == "Wedge"
+    expect feature.at("bbox").json() == "[170,0,-160,20]"
+    expect feature.at("geometry").json()
+      == `{"type":"MultiPolygon","coordinates":[`
+        + "[[[-180,3.333333333333],[-160,10],[-180,16.666666666667],[-180,3.333333333333]]],"
+        + "[[[170,0],[180,3.333333333333],[180,16.666666666667],[170,20],[170,0]]]]}"
+  })
+}
+
 test "an area may end in a half" {
   expect commands.split(one_polygon(`"outer":[[0,0],[1,0],[0,1]]`)).contains(`"area": "0.5"`)
 }
