@@ -4,6 +4,7 @@
 // The line leans a little, so that it meets points in the order of `Point.is_before`. A segment
 // that runs due north then needs no special case.
 import graph { UnionFind }
+import ./block_list { BlockList }
 import ./plane { Point, Segment, side }
 
 // Why a boundary has no clear inside. Parts of it may touch at single points.
@@ -35,7 +36,7 @@ fn Strand.separates_ends_of(self, other: Strand) -> Bool {
 }
 
 type Sweep {
-  active: List<Strand> = [],  // These are on the sweep line, from south to north.
+  active: BlockList<Strand> = BlockList.new(),  // These are on the sweep line, from south to north.
   passed: List<Strand> = [],
   same_face: UnionFind = UnionFind(),
   next_id: Size,
@@ -62,24 +63,29 @@ fn Sweep.pass(edit self, strand: Strand, point: Point, edit starting: List<Stran
 
 // Moves the line past a point. Returns false unless inside and outside alternate around it.
 fn Sweep.advance(edit self, point: Point, take starting: List<Strand>) -> Bool {
-  low = @active.partition_point(strand => strand.side_of(point) > 0)
-  high = @active.partition_point(strand => strand.side_of(point) >= 0)
-  for at in low..high { @pass(@active[at], point, edit starting) }
-  starting.sort_with((lower, upper) => lower.side_of(upper.end) > 0)
+  @active.seek(strand => strand.side_of(point) > 0)
+  while @active.after_cursor() is some(strand) and strand.side_of(point) == 0 {
+    @active.remove_after_cursor()
+    @pass(strand, point, edit starting)
+  }
 
-  var below: Strand? = @active.get(low - 1), alternates = true
+  starting.sort_with((lower, upper) => lower.side_of(upper.end) > 0)
+  var alternates = true
   for strand in starting {
+    below = @active.before_cursor()
     if below is some(lower) {
       if lower.start == point and lower.side_of(strand.end) == 0 { fail Tangle.overlap(point) }
       @pair_up(lower, strand)
     }
 
     if strand.has_area_above == (below?.has_area_above else false) { alternates = false }
-    below = strand
+    @active.insert_before_cursor(strand)
   }
 
-  if below is some(lower) and @active.get(high) is some(upper) { @pair_up(lower, upper) }
-  @active.replace_range(low, high, starting)
+  if @active.before_cursor() is some(lower) and @active.after_cursor() is some(upper) {
+    @pair_up(lower, upper)
+  }
+
   alternates
 }
 
