@@ -1,4 +1,5 @@
 // The reasons why a polygon can't be split, or pieces can't be joined, in the user's words.
+import ./grid { Position }
 import ./plane { Point }
 import ./rings { AmbiguousEdge }
 import ./sweep { Tangle }
@@ -22,6 +23,7 @@ pub RingName is Shown {
 pub type Refusal =
   | half_world(RingName, AmbiguousEdge)
   | too_many_turns(RingName, Int)
+  | spike_on_seam(RingName, Position)
   | even_halves
   | pole_not_circled
   | only_hole_circles(RingName)
@@ -47,6 +49,8 @@ pub Refusal is Shown {
           + "give its direction, as in [{edge.from.lon},{edge.from.lat},\"east\"]"
       :too_many_turns(ring, turns) =>
         "{ring} goes round the world {turns} times, so it crosses itself"
+      :spike_on_seam(ring, tip) => "{ring} doubles back along the seam at {tip}; "
+        + "if the edge from there is meant to go right round the world, it needs a direction"
       :even_halves => "the outer ring divides the world into equal halves; "
         + `say which is inside, with "pole":"north" or "pole":"south"`
       :pole_not_circled => "a pole is given, but the outer ring doesn't go round the world"

@@ -49,6 +49,10 @@ pub fn Region.new(polygon: Polygon) -> Region {
   for index, ring in unwrapped {
     turns = ring.turns().abs()
     if turns > 1 { fail Refusal.too_many_turns(RingName.at(index), turns) }
+
+    // This is usually a band whose edge from -180 to 180 lacks a direction. It would pass for a
+    // cap.
+    if ring.spike_on_seam() is some(tip) { fail Refusal.spike_on_seam(RingName.at(index), tip) }
   }
 
   cap = cap_of(unwrapped[0], unwrapped[1..], polygon.pole)

@@ -1,5 +1,5 @@
 // Unwraps a ring, by working out how far east or west each of its edges really goes.
-import ./grid { Direction, Longitude, Pole, Position, Vertex, full_turn, half_turn }
+import ./grid { Direction, Longitude, Pole, Position, Vertex, full_turn, half_turn, quarter_turn }
 
 // How far an edge goes to the east. It's negative if the edge goes west.
 pub type Span = Int where -full_turn <= it <= full_turn
@@ -82,6 +82,19 @@ pub fn Ring.reversed(self) -> Ring {
 pub fn Ring.turns(self) -> Int { @edges.sum(edge => Int(edge.span)) / full_turn }
 
 pub fn Ring.touches(self, pole: Pole) -> Bool { @edges.any(edge => edge.from.lat == pole.lat) }
+
+// A place away from the poles where the ring goes along the seam and straight back.
+pub fn Ring.spike_on_seam(self) -> Position? {
+  moving = @edges.filter(edge => edge.span != 0 or edge.from.lat != edge.to.lat)
+  for i, edge in moving {
+    (tip, next) = (edge.to, moving[(i + 1) % moving.size])
+    turns_back =
+      edge.span == 0 and next.span == 0 and (edge.from.lat < tip.lat) == (next.to.lat < tip.lat)
+    if turns_back and tip.lon.abs() == half_turn and tip.lat.abs() != quarter_turn { return tip }
+  }
+
+  none
+}
 
 // Twice the area inside a ring that circles no pole, which is negative if the ring runs clockwise.
 // Areas are in square millionths of a degree, and doubling keeps them whole.

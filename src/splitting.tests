@@ -66,7 +66,8 @@ test "a ring with no clear inside is refused" {
   expect pieces_of("0 0, 170 0, -20 0, 20 0, 20 9, -20 9, 170 9, 0 9") fails :tangled_ring(
     :outer, _,
   )
-  expect pieces_of("170 0, 180 0, 180 50, 180 9") fails :tangled_ring(:outer, _)
+  expect pieces_of("170 0, 180 0, 180 50, 180 9") fails :spike_on_seam(:outer, _)
+  expect pieces_of("170 0, 180 0, 180 90, 180 9") fails :tangled_ring(:outer, _)
   expect pieces_of("{world}; 0 0, 180 0, 90 9") fails :half_world(:hole(1), _)
 }
 
@@ -127,4 +128,10 @@ test "rings that disagree about the poles are refused" {
   expect around(:north, "0 20 east; 0 10 east") fails :misplaced_hole(_)
   expect pieces_of("0 20 east; 0 30 east; 0 10 east") fails :misplaced_hole(_)
   expect pieces_of("0 90 east") fails :no_area(:outer)
+}
+
+test "a band whose straight side has no direction isn't taken for a cap" {
+  expect pieces_of("-180 20, 180 20, 180 10, 60 5, -60 5, -180 10") fails :spike_on_seam(:outer, _)
+  expect pieces_of("-180 20 east, 180 20, 180 10, 60 5, -60 5, -180 10")
+    == [piece("-180 10, -60 5, 60 5, 180 10, 180 20, -180 20")]
 }
