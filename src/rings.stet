@@ -61,6 +61,15 @@ pub fn unwrap(vertices: [Vertex]) -> Ring {
     not is_ambiguous(vertices[i], vertices[(i + 1) % vertices.size])
   }
 
+  claim if succeeds { result.edges.size == vertices.size }
+  claim if succeeds {
+    every i, edge in result.edges {
+      edge.from == vertices[i].position
+        and edge.to == vertices[(i + 1) % vertices.size].position
+        and span_between(edge.from.lon, edge.to.lon, vertices[i].direction) == edge.span
+    }
+  }
+
   var edges = List<Edge>()
   for i, vertex in vertices {
     from = vertex.position
