@@ -94,7 +94,8 @@ fn cross_term(a: Point, b: Point, c: Point) -> i128 {
   // all three terms can leave out that factor.
   if a.is_on_seam() and b.is_on_seam() and c.is_on_seam() { return lat * width.sign() }
 
-  prove -(1 << 88) < lat < 1 << 88 by { cases a.is_on_seam() }
+  // One of the three latitudes is whole.
+  prove -(1 << 88) < lat < 1 << 88
   lat * width
 }
 
