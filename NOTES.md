@@ -17,3 +17,29 @@
 5. The box holds my whole shape, and no narrower box does.
 6. Joining the pieces gives me my shape back.
 7. A shape with no clear inside is refused, and never drawn as a guess.
+
+## Other rules
+- Rings may touch themselves and each other at points. They may not cross, share an edge or enclose
+  nothing, and a hole lies inside its outer ring and outside the other holes.
+- Shapes that were already cut for a flat map are accepted: a cap that's slit along the seam to its
+  pole, a band that meets itself along the seam, and a mask of the whole world. A hole may cross or
+  share the outer ring's edges along the seam or a pole, and becomes a notch there.
+- A ring that goes along the seam and straight back, other than at a pole, is refused. It's usually a
+  band whose long edge lacks a direction.
+- `pole` on a ring that doesn't go round the world is refused, as is a hole that goes round when its
+  outer ring doesn't.
+- A hole that crosses the seam becomes a notch in the pieces on each side.
+- Parts of a polygon that meet only at points are separate pieces, and join into separate polygons. An
+  edge that another ring touches in its middle gains a vertex there.
+- A shape's polygons aren't compared with each other. Where they overlap, the area counts twice.
+- Printed rings have their area on the left, so outer rings run counterclockwise and holes clockwise.
+  Each starts at its least longitude, and then latitude. Only GeoJSON repeats the first vertex.
+- `join` gives back the same ground, but not always the same spelling. It drops repeated vertices and
+  those where a straight edge passes through the seam, writes a direction only where one is needed, and
+  always names a circled pole. A band's outer ring is its southern one.
+- `join` joins only pieces with the same `polygon` number, which is 1 if it's left out. Its messages
+  count pieces within that polygon.
+- `join` refuses a fractional cut that has no other half, and pieces that don't add up to `area`, if
+  that's given. It ignores `bbox` and `explanation`.
+- An unknown field is refused. The first refusal ends the run, and nothing is printed for other shapes.
+- Messages count shapes, polygons and holes from 1. A JSON path, such as `shapes[0]`, counts from 0.
