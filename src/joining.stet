@@ -5,6 +5,7 @@ import ./loops { Loop }
 import ./pieces { Piece }
 import ./plane { Fraction, Point, Segment }
 import ./refusals { JoinRefusal, Refusal, RingName }
+import ./regions { Region }
 import ./rings { Edge, Ring }
 import ./seam
 import ./sweep
@@ -131,6 +132,14 @@ fn polygon_of(take all: List<Ring>) -> Polygon {
   Polygon { outer, holes: written, pole }
 }
 
+// Twice the area of polygons that `join` made, measured as `split` would measure them.
+pub fn doubled_area(joined: [Polygon]) -> i128 {
+  joined.sum(polygon => {
+    region = Region(polygon) catch _ { panic("a joined polygon can be unwrapped") }
+    region.doubled_area()
+  })
+}
+
 // Returns a polygon for each set of pieces that hang together.
 pub fn join(all: [Piece]) -> List<Polygon> {
   var boundary = List<Segment>()
@@ -140,6 +149,9 @@ pub fn join(all: [Piece]) -> List<Polygon> {
     })
   }
 
+  area = pieces.doubled_area_left_of(boundary)
   faces = sweep.faces(boundary) catch tangle { fail JoinRefusal.overlapping(tangle) }
-  glue(faces).map(face => polygon_of(loops.trace(face, wrapped).map(mended_ring)))
+  joined = glue(faces).map(face => polygon_of(loops.trace(face, wrapped).map(mended_ring)))
+  if area != doubled_area(joined) { panic("joining changed the area") }
+  joined
 }

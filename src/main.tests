@@ -109,6 +109,24 @@ test "join refuses pieces that aren't all there" with scenarios {
   })
 }
 
+test "join measures a piece the same, whichever way it's wound" with scenarios {
+  east = each(
+    `[[-180000000,"1/3"],[-179999998,1],[-180000000,"5/3"]]`,
+    `[[-180000000,"5/3"],[-179999998,1],[-180000000,"1/3"]]`,
+  )
+  west = each(
+    `[[179999999,0],[180000000,"1/3"],[180000000,"5/3"],[179999999,2]]`,
+    `[[179999999,2],[180000000,"5/3"],[180000000,"1/3"],[179999999,0]]`,
+  )
+  input = `{"shapes":[{"area":"3","pieces":[{"outer":` + east + `},{"outer":` + west + "}]}]}"
+  with_tool(() => {
+    expect json.equals(
+      run_command("join", input: input).stdout,
+      one_polygon(`"outer":[[-179999998,1],[179999999,2],[179999999,0]]`),
+    )
+  })
+}
+
 test "join refuses a fraction that no cut could have" with scenarios {
   with_tool(() => {
     expect refusal("join", one_piece(`[0,"1/3"]`)).contains("only on the seam")

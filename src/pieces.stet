@@ -18,17 +18,15 @@ pub fn Piece.of_face(face: [Segment]) -> Piece {
 
 pub fn Piece.rings(self) -> List<List<Point>> { [@outer] + @holes }
 
-// Twice the exact area of all the pieces, or none if their fractions don't pair up. One piece's
-// area can be a huge fraction. But each latitude counts by the width of the two segments at it, and
-// on the two sides of a cut those add up to the cut edge's width, which its denominator divides.
-pub fn doubled_area(pieces: [Piece]) -> i128? {
+// Twice the exact area to the left of a boundary, or none if its fractions don't pair up. One
+// piece's area can be a huge fraction. But each latitude counts by the width of the two segments at
+// it, and on the two sides of a cut those add up to the cut edge's width, which its denominator
+// divides.
+pub fn doubled_area_left_of(boundary: [Segment]) -> i128? {
   var numerators = Map<Int, i128>()
-  for piece in pieces {
-    for segment in piece.rings().flat_map(ring => plane.segments_around(ring)) {
-      for lat in [segment.from.lat, segment.to.lat] {
-        numerators.get_or_insert(lat.denominator, 0) += i128(lat.numerator)
-          * (segment.from.lon - segment.to.lon)
-      }
+  for segment in boundary {
+    for lat in [segment.from.lat, segment.to.lat] {
+      numerators.get_or_insert(lat.denominator, 0) -= i128(lat.numerator) * segment.span()
     }
   }
 
@@ -39,4 +37,11 @@ pub fn doubled_area(pieces: [Piece]) -> i128? {
   }
 
   total
+}
+
+// The same, for pieces whose rings run as `Piece.of_face` leaves them.
+pub fn doubled_area(pieces: [Piece]) -> i128? {
+  doubled_area_left_of(
+    pieces.flat_map(piece => piece.rings().flat_map(ring => plane.segments_around(ring)))
+  )
 }

@@ -40,21 +40,22 @@ fn halved(doubled: i128) -> Text {
 pub fn PiecedShape.join(self) -> Shape {
   require not @pieces.is_empty()
 
-  var polygons = List<Polygon>(), doubled_area: i128 = 0
+  var polygons = List<Polygon>()
   for number, group in @pieces.group_by(numbered => numbered.polygon) {
     parts = group.map(numbered => numbered.piece)
     polygons.append(joining.join(parts) catch refusal {
       fail Refused { message: "polygon {number}: {refusal}" }
     })
-
-    doubled_area += pieces.doubled_area(parts) else panic("pieces that join have a whole area")
   }
 
   // Without this, losing a piece whose cuts are whole numbers would go unnoticed.
-  if @area is some(stated) and stated != halved(doubled_area) {
-    fail Refused {
-      message: "the pieces have an area of {halved(doubled_area)}, and not the stated {json.quote(stated)}; "
-        + `if they were changed on purpose, leave out "area"`,
+  if @area is some(stated) {
+    area = halved(joining.doubled_area(polygons))
+    if stated != area {
+      fail Refused {
+        message: "the pieces have an area of {area}, and not the stated {json.quote(stated)}; "
+          + `if they were changed on purpose, leave out "area"`,
+      }
     }
   }
 
