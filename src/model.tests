@@ -1,12 +1,8 @@
 // A slow, plain reading of the spec, which calls none of the program's geometry.
-import ./grid { Polygon, Vertex }
+import ./cells { Cell, Line, seam, with_copies, world }
+import ./grid { Pole, Polygon, Vertex }
 import ./pieces { Piece }
 import ./plane { Point }
-
-const world = 360_000_000
-
-// An edge on the unrolled grid, where the world repeats sideways.
-data Line { x1: Int, y1: Int, x2: Int, y2: Int }
 
 fn lines(ring: [Vertex]) -> List<Line> {
   starts = ring.map(
@@ -33,75 +29,101 @@ fn lines(ring: [Vertex]) -> List<Line> {
   })
 }
 
-fn with_copies(all: [Line]) -> List<Line> {
-  all.flat_map(line => List.filled_by(5, lap => {
-    Line { ..line, x1: line.x1 + (lap - 2) * world, x2: line.x2 + (lap - 2) * world }
-  }))
-}
-
-pub fn circles_pole(ring: [Vertex]) -> Bool { lines(ring).sum(line => line.x2 - line.x1) != 0 }
-
-// A place to test, which is never on an edge.
-pub data Spot { x: F64, y: F64 }
-
-fn passes_north_of(a: Spot, b: Spot, spot: Spot) -> Bool {
-  (a.x < spot.x) != (b.x < spot.x) and a.y + (b.y - a.y) * (spot.x - a.x) / (b.x - a.x) > spot.y
-}
-
-fn spot_at(x: Int, y: Int) -> Spot { Spot { x: F64(x), y: F64(y) } }
-
-// Counts the edges on the way to the north pole.
-fn ring_holds(polygon: Polygon, ring: [Vertex], spot: Spot) -> Bool {
-  crossed = with_copies(lines(ring))
-    .count(line => passes_north_of(spot_at(line.x1, line.y1), spot_at(line.x2, line.y2), spot))
-  (crossed % 2 == 1) != (circles_pole(ring) and polygon.pole == :north)
-}
-
-// 1 inside the polygon and 0 outside. It's negative in a misplaced hole.
-pub fn cover(polygon: Polygon, spot: Spot) -> Int {
-  outer = if ring_holds(polygon, polygon.outer, spot) { 1 } else { 0 }
-  outer - polygon.holes.count(hole => ring_holds(polygon, hole, spot))
-}
-
-fn flat_ring_holds(ring: [Point], spot: Spot) -> Bool {
-  spots = ring.map(point => Spot {
-    x: F64(point.lon),
-    y: F64(point.lat.numerator) / F64(point.lat.denominator),
+// A ring as a flat map draws it.
+fn flat_lines(ring: [Point]) -> List<Line> {
+  List.filled_by(ring.size, i => {
+    (from, to) = (ring[i], ring[(i + 1) % ring.size])
+    Line {
+      x1: from.lon,
+      y1: i128(from.lat.numerator) * to.lat.denominator,
+      x2: to.lon,
+      y2: i128(to.lat.numerator) * from.lat.denominator,
+      scale: from.lat.denominator * to.lat.denominator,
+    }
   })
+}
 
-  var is_inside = false
-  for i, from in spots {
-    if passes_north_of(from, spots[(i + 1) % spots.size], spot) { is_inside = not is_inside }
+pub fn rings_of(polygon: Polygon) -> List<List<Vertex>> { [polygon.outer] + polygon.holes }
+
+fn turns(ring: [Line]) -> Int { ring.sum(line => line.x2 - line.x1) / world }
+
+pub fn circles_pole(ring: [Vertex]) -> Bool { turns(lines(ring)) != 0 }
+
+// The meridians at which these polygons, and whatever is made from them, are sliced into cells.
+pub fn meridians(polygons: [Polygon]) -> List<Int> {
+  vertices = polygons.flat_map(polygon => rings_of(polygon).flat_map(ring => ring))
+  Set.of(vertices.map(vertex => Int(vertex.position.lon)) + [-seam, seam]).keys().sorted()
+}
+
+// The cells inside the first ring and outside the others, or none if that isn't clear.
+fn enclosed(rings: [List<Line>], pole: Pole?, slices: [Int]) -> List<Cell>? {
+  var ground = List<Cell>(), has_inside = List.filled(rings.size, false)
+  for strip in cells.strips(rings, slices) {
+    if strip.has_crossing() { return none }
+    for (cell, to_south) in strip.cells() {
+      var cover = 0
+      for index, ring in rings {
+        winding = to_south.sum(pass => if pass.ring == index { pass.way } else { 0 })
+        if winding != (if pole == :south { turns(ring) } else { 0 }) {
+          has_inside[index] = true
+          cover += if index == 0 { 1 } else { -1 }
+        }
+      }
+
+      if cover < 0 { return none }
+      if cover == 1 { ground.push(cell) }
+    }
   }
 
-  is_inside
+  if has_inside.has(false) { none } else { ground }
 }
 
-// The same, for a piece as a flat map draws it.
-pub fn drawn_cover(piece: Piece, spot: Spot) -> Int {
-  outer = if flat_ring_holds(piece.outer, spot) { 1 } else { 0 }
-  outer - piece.holes.count(hole => flat_ring_holds(hole, spot))
+// The ground that a polygon covers, or none if it has to be refused. That verdict is only right if
+// no three vertices are in line.
+pub fn ground(polygon: Polygon, slices: [Int]) -> List<Cell>? {
+  rings = rings_of(polygon).map(ring => lines(ring))
+  if rings.any(ring => turns(ring).abs() > turns(rings[0]).abs() or turns(ring).abs() > 1) {
+    return none
+  }
+
+  enclosed(rings, polygon.pole, slices)
 }
 
-fn Line.separates_ends_of(self, other: Line) -> Bool {
-  first = (@x2 - @x1) * (other.y1 - @y1) - (@y2 - @y1) * (other.x1 - @x1)
-  second = (@x2 - @x1) * (other.y2 - @y1) - (@y2 - @y1) * (other.x2 - @x1)
+// The same for a piece. It's none if a hole is outside the piece.
+pub fn drawn_ground(piece: Piece, slices: [Int]) -> List<Cell>? {
+  enclosed(([piece.outer] + piece.holes).map(ring => flat_lines(ring)), none, slices)
+}
+
+fn separates(line: Line, other: Line) -> Bool {
+  (width, rise) = (line.x2 - line.x1, line.y2 - line.y1)
+  first = width * (other.y1 - line.y1) - rise * (other.x1 - line.x1)
+  second = width * (other.y2 - line.y1) - rise * (other.x2 - line.x1)
   first.sign() * second.sign() < 0
 }
 
-// This is only right if no three vertices are in line.
-pub fn is_valid(polygon: Polygon) -> Bool {
-  rings = [polygon.outer] + polygon.holes
-  if rings.any(ring => ring.size < 3 and not circles_pole(ring)) { return false }
-
-  edges = rings.flat_map(ring => lines(ring))
+// Whether two edges go through each other.
+pub fn has_crossing(polygon: Polygon) -> Bool {
+  edges = rings_of(polygon).flat_map(ring => lines(ring))
   copies = with_copies(edges)
-  if edges.any(a => copies.any(b => a.separates_ends_of(b) and b.separates_ends_of(a))) {
-    return false
-  }
+  edges.any(a => copies.any(b => separates(a, b) and separates(b, a)))
+}
 
-  polygon.holes.all(hole => {
-    others = Polygon { ..polygon, holes: polygon.holes.filter(other => other != hole) }
-    cover(others, spot_at(hole[0].position.lon, hole[0].position.lat)) == 1
+// The west, south, east and north of the narrowest box. It tries each cell as the westernmost.
+pub fn box(ground: [Cell]) -> List<Int> {
+  arcs = Set.of(ground.map(cell => cell.west)).keys().map(west => {
+    reaches = ground.map(cell => (cell.west - west).floor_mod(world) + cell.east - cell.west)
+    (reaches.max() else panic("there's ground"), west)
   })
+
+  var lats = ground.flat_map(cell => {
+    [cell.floor.west, cell.floor.east, cell.ceiling.west, cell.ceiling.east]
+  })
+
+  lats.sort_with((a, b) => a.is_below(b))
+  (south, north) = (lats[0], lats[lats.size - 1])
+  expect south.below == 1 and north.below == 1
+
+  (width, west) = arcs.sorted()[0]
+  east = if west + width > seam { west + width - world } else { west + width }
+  [west, Int(south.above), east, Int(north.above)]
 }

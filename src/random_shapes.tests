@@ -1,11 +1,12 @@
 // Grows polygons by random edits, and compares each one's split and join with the model.
 import random { Rng }
 import ./bounds { Bounds }
+import ./cells
 import ./grid {
   Direction, Pole, Polygon, Position, Vertex, degree, full_turn, half_turn, quarter_turn,
 }
 import ./joining { join }
-import ./model { Spot }
+import ./model
 import ./pieces { Piece }
 import ./splitting { split }
 
@@ -53,38 +54,25 @@ fn Grower.edited(edit self, take polygon: Polygon) -> Polygon {
   Polygon { ..polygon, pole: if model.circles_pole(polygon.outer) { pole } else { none } }
 }
 
-fn Grower.spot(edit self) -> Spot {
-  Spot { x: (@rng.float() - 0.5) * F64(full_turn), y: (@rng.float() - 0.5) * F64(half_turn) }
-}
-
 fn try_split(polygon: Polygon) -> List<Piece>? {
   result = split(polygon) catch _ { return none }
   result.pieces
 }
 
-fn box_holds(box: Bounds, spot: Spot) -> Bool {
-  past_west = F64(box.arc.west) <= spot.x
-  short_of_east = spot.x <= F64(box.arc.east)
-  is_in_arc = if box.arc.west < box.arc.east {
-    past_west and short_of_east
-  } else {
-    past_west or short_of_east
-  }
+fn check_pieces(polygon: Polygon, found: [Piece]) {
+  slices = model.meridians([polygon])
+  ground = model.ground(polygon, slices) else panic("this should have been refused: {polygon}")
+  drawn = found.filter_map(piece => model.drawn_ground(piece, slices))
+  expect drawn.size == found.size  // No hole is outside its piece.
+  expect cells.merged(drawn) == ground
+  expect found.size == cells.count_parts(ground, wraps: false)
 
-  is_in_arc and F64(box.south) <= spot.y <= F64(box.north)
-}
-
-fn Grower.check_pieces(edit self, polygon: Polygon, found: [Piece]) {
-  joined = join(found)
   box = Bounds.around(found)
-  for _ in 0..20 {
-    spot = @spot()
-    cover = model.cover(polygon, spot)
-    expect found.all(piece => model.drawn_cover(piece, spot) >= 0)  // No hole is outside its piece.
-    expect found.sum(piece => model.drawn_cover(piece, spot)) == cover
-    expect joined.sum(each => model.cover(each, spot)) == cover
-    expect cover == 0 or box_holds(box, spot)
-  }
+  expect model.box(ground) == [box.arc.west, box.south, box.arc.east, box.north]
+
+  joined = join(found)
+  expect joined.size == cells.count_parts(ground, wraps: true)
+  expect cells.merged(joined.filter_map(each => model.ground(each, slices))) == ground
 
   again = joined.flat_map(each => split(each).pieces)
   expect again.size == found.size
@@ -99,7 +87,7 @@ fn grow<E>(seed: u64, step: Int, judge: fn(Polygon, List<Piece>?) fails E) {
     outcome = try_split(candidate)
     judge(candidate, outcome)
     if outcome is some(found) {
-      grower.check_pieces(candidate, found)
+      check_pieces(candidate, found)
       polygon = candidate
     }
   }
@@ -113,7 +101,9 @@ test "on the full grid, just the valid polygons are split, and each joins to its
   seed: u64,
 ) {
   grow(seed, 1, (polygon, outcome) => {
-    expect (outcome is not none) == model.is_valid(polygon)
+    is_valid = not model.has_crossing(polygon)
+      and model.ground(polygon, model.meridians([polygon])) is not none
+    expect (outcome is not none) == is_valid
     if outcome is some(found) {
       joined = join(found)
       expect joined.size == 1
