@@ -21,9 +21,12 @@
 ## Other rules
 - Rings may touch themselves and each other at points. They may not cross, share an edge or enclose
   nothing, and a hole lies inside its outer ring and outside the other holes.
+- Three or more edges can cross at one point so that inside and outside alternate round it. That's
+  refused too, except that it can pass for touching if the point is a vertex or a whole cut.
 - Shapes that were already cut for a flat map are accepted: a cap that's slit along the seam to its
   pole, a band that meets itself along the seam, and a mask of the whole world. A hole may cross or
   share the outer ring's edges along the seam or a pole, and becomes a notch there.
+- A ring may run along itself only as a slit through its own inside, on the seam or a pole.
 - A ring that goes along the seam and straight back, other than at a pole, is refused. It's usually a
   band whose long edge lacks a direction.
 - `pole` on a ring that doesn't go round the world is refused, as is a hole that goes round when its

@@ -14,7 +14,7 @@ fn gcd(a: i128, b: i128) -> i128 {
   if b == 0 { a.abs() } else { gcd(b, a % b) }
 }
 
-fn Ratio.new(above: i128, below: i128) -> Ratio {
+pub fn Ratio.new(above: i128, below: i128) -> Ratio {
   common = gcd(above, below) * below.sign()
   Ratio { above: above / common, below: below / common }
 }
@@ -107,9 +107,9 @@ pub fn merged(figures: [List<Cell>]) -> List<Cell> {
   all
 }
 
-// Whether two ranges of latitude have more than a point in common.
-pub fn overlap(a: (Ratio, Ratio), b: (Ratio, Ratio)) -> Bool {
-  [a.0, b.0].all(south => south.is_below(a.1) and south.is_below(b.1))
+// Whether ranges of latitude have more than a point in common.
+pub fn overlap(ranges: [(Ratio, Ratio)]) -> Bool {
+  ranges.all(((south, _)) => ranges.all(((_, north)) => south.is_below(north)))
 }
 
 // How many parts the ground falls into, if meeting at a point doesn't hold it together.
@@ -118,7 +118,7 @@ pub fn count_parts(ground: [Cell], wraps: Bool) -> Int {
   for i, left in ground {
     for j, right in ground {
       if left.east != right.west and not (wraps and left.east - right.west == world) { continue }
-      if overlap((left.floor.east, left.ceiling.east), (right.floor.west, right.ceiling.west)) {
+      if overlap([(left.floor.east, left.ceiling.east), (right.floor.west, right.ceiling.west)]) {
         if parts.union(i, j) { count -= 1 }
       }
     }

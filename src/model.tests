@@ -1,5 +1,5 @@
 // A slow, plain reading of the spec, which calls none of the program's geometry.
-import ./cells { Cell, Line, seam, with_copies, world }
+import ./cells { Cell, Line, Pass, Ratio, Strip, seam, top, with_copies, world }
 import ./grid { Pole, Polygon, Vertex }
 import ./pieces { Piece }
 import ./plane { Point }
@@ -55,37 +55,123 @@ pub fn meridians(polygons: [Polygon]) -> List<Int> {
   Set.of(vertices.map(vertex => Int(vertex.position.lon)) + [-seam, seam]).keys().sorted()
 }
 
-// The cells inside the first ring and outside the others, or none if that isn't clear.
-fn enclosed(rings: [List<Line>], pole: Pole?, slices: [Int]) -> List<Cell>? {
-  var ground = List<Cell>(), has_inside = List.filled(rings.size, false)
-  for strip in cells.strips(rings, slices) {
-    if strip.has_crossing() { return none }
-    for (cell, to_south) in strip.cells() {
-      var cover = 0
-      for index, ring in rings {
-        winding = to_south.sum(pass => if pass.ring == index { pass.way } else { 0 })
-        if winding != (if pole == :south { turns(ring) } else { 0 }) {
-          has_inside[index] = true
-          cover += if index == 0 { 1 } else { -1 }
-        }
+// The latitudes that a line covers, if it runs due north or south.
+fn upright_range(line: Line) -> (Ratio, Ratio)? {
+  if line.x1 != line.x2 or line.y1 == line.y2 { return none }
+  (Ratio(min(line.y1, line.y2), line.scale), Ratio(max(line.y1, line.y2), line.scale))
+}
+
+// Two edges of one ring that run along each other on the seam or a pole. It's allowed only if
+// they're a slit: they run opposite ways, and the cells beside them are inside the ring.
+data Slit { ring: Int, is_opposed: Bool, beside: List<Cell> }
+
+// Returns none if two edges run along each other anywhere but on the seam.
+fn upright_slits(rings: [List<Line>], last_strip: Strip) -> List<Slit>? {
+  var uprights = List<(Int, Line, (Ratio, Ratio))>(), slits = List<Slit>()
+  for ring, lines in rings {
+    for line in lines {
+      range = upright_range(line) else continue
+      for (other_ring, other, other_range) in uprights {
+        if (line.x1 - other.x1) % world != 0 or not cells.overlap([range, other_range]) { continue }
+        if line.x1.abs() != seam { return none }
+        if ring != other_ring { continue }
+        beside = last_strip.cells().map(((cell, _)) => cell).filter(cell => {
+          cells.overlap([range, other_range, (cell.floor.east, cell.ceiling.east)])
+        })
+
+        slits.push(Slit { ring, is_opposed: (line.y1 < line.y2) != (other.y1 < other.y2), beside })
       }
 
-      if cover < 0 { return none }
-      if cover == 1 { ground.push(cell) }
+      uprights.push((ring, line, range))
     }
   }
 
-  if has_inside.has(false) { none } else { ground }
+  slits
 }
 
-// The ground that a polygon covers, or none if it has to be refused. That verdict is only right if
-// no three vertices are in line.
-pub fn ground(polygon: Polygon, slices: [Int]) -> List<Cell>? {
-  rings = rings_of(polygon).map(ring => lines(ring))
-  if rings.any(ring => turns(ring).abs() > turns(rings[0]).abs() or turns(ring).abs() > 1) {
+// Returns none if two edges run along each other anywhere but on a pole.
+fn level_slits(strip: Strip) -> List<Slit>? {
+  var slits = List<Slit>()
+  for i, pass in strip.passes {
+    for other in strip.passes[..i] {
+      if other.level != pass.level { continue }
+      if not [cells.parallel(top), cells.parallel(-top)].has(pass.level) { return none }
+      if other.ring != pass.ring { continue }
+      beside = strip.cells()
+        .map(((cell, _)) => cell)
+        .filter(cell => cell.floor == pass.level or cell.ceiling == pass.level)
+      slits.push(Slit { ring: pass.ring, is_opposed: other.way != pass.way, beside })
+    }
+  }
+
+  slits
+}
+
+// The cells inside a ring, or none if that isn't clear. On the way from one pole to the other, the
+// ring's passes may only add up to two numbers: one for its outside, and one for its inside.
+fn inside_of(ring: Int, turns_east: Int, pole: Pole?, all: [(Cell, List<Pass>)]) -> Set<Cell>? {
+  outside = if pole == :south { turns_east } else { 0 }
+  var inside = Set<Cell>(), windings = Set.of([0, turns_east])
+  for (cell, to_south) in all {
+    winding = to_south.sum(pass => if pass.ring == ring { pass.way } else { 0 })
+    windings.add(winding)
+    if winding != outside { inside.add(cell) }
+  }
+
+  if windings.size == 2 and not inside.is_empty() { inside } else { none }
+}
+
+// The cells inside the first ring and outside the others, or none if that isn't clear.
+fn enclosed(rings: [List<Line>], pole: Pole?, slices: [Int]) -> List<Cell>? {
+  strips = cells.strips(rings, slices)
+  if strips.any(strip => strip.has_crossing()) { return none }
+
+  all = strips.flat_map(strip => strip.cells())
+  var insides = List<Set<Cell>>()
+  for index, ring in rings { insides.push(try inside_of(index, turns(ring), pole, all)) }
+
+  var slits = try upright_slits(rings, strips[strips.size - 1])
+  for strip in strips { slits.append(try level_slits(strip)) }
+  if not slits.all(slit => slit.is_opposed and slit.beside.all(c => insides[slit.ring].has(c))) {
     return none
   }
 
+  var left = copy insides[0]
+  for hole in insides[1..] {
+    if not left.has_all(hole) { return none }
+    left = left.difference(hole)
+  }
+
+  if left.is_empty() { none } else { cells.merged([left.keys()]) }
+}
+
+fn has_ambiguous_edge(ring: [Vertex]) -> Bool {
+  for i, line in lines(ring) {
+    if (line.x2 - line.x1).abs() == world / 2 and ring[i].direction is none { return true }
+  }
+
+  false
+}
+
+// Whether a ring goes along the seam and straight back, other than at a pole.
+fn has_spike(ring: [Line]) -> Bool {
+  moving = ring.filter(line => line.x1 != line.x2 or line.y1 != line.y2)
+  for i, line in moving {
+    next = moving[(i + 1) % moving.size]
+    is_on_seam = line.x2.abs() == seam and line.x1 == line.x2 and next.x1 == next.x2
+    turns_back = (line.y2 - line.y1) * (next.y2 - next.y1) < 0
+    if is_on_seam and turns_back and line.y2.abs() != top { return true }
+  }
+
+  false
+}
+
+// The ground that a polygon covers, or none if it has to be refused.
+pub fn ground(polygon: Polygon, slices: [Int]) -> List<Cell>? {
+  rings = rings_of(polygon).map(ring => lines(ring))
+  most_turns = min(turns(rings[0]).abs(), 1)
+  if rings.any(ring => turns(ring).abs() > most_turns or has_spike(ring)) { return none }
+  if rings_of(polygon).any(ring => has_ambiguous_edge(ring)) { return none }
   enclosed(rings, polygon.pole, slices)
 }
 
@@ -101,9 +187,11 @@ fn separates(line: Line, other: Line) -> Bool {
   first.sign() * second.sign() < 0
 }
 
-// Whether two edges go through each other.
+// Whether two edges go through each other, leaving aside those along the seam.
 pub fn has_crossing(polygon: Polygon) -> Bool {
-  edges = rings_of(polygon).flat_map(ring => lines(ring))
+  edges = rings_of(polygon)
+    .flat_map(ring => lines(ring))
+    .filter(line => line.x1 != line.x2 or line.x1.abs() != seam)
   copies = with_copies(edges)
   edges.any(a => copies.any(b => separates(a, b) and separates(b, a)))
 }

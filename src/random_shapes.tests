@@ -1,7 +1,7 @@
 // Grows polygons by random edits, and compares each one's split and join with the model.
 import random { Rng }
 import ./bounds { Bounds }
-import ./cells
+import ./cells { Cell }
 import ./grid {
   Direction, Pole, Polygon, Position, Vertex, degree, full_turn, half_turn, quarter_turn,
 }
@@ -59,9 +59,7 @@ fn try_split(polygon: Polygon) -> List<Piece>? {
   result.pieces
 }
 
-fn check_pieces(polygon: Polygon, found: [Piece]) {
-  slices = model.meridians([polygon])
-  ground = model.ground(polygon, slices) else panic("this should have been refused: {polygon}")
+fn check_pieces(found: [Piece], ground: [Cell], slices: [Int]) {
   drawn = found.filter_map(piece => model.drawn_ground(piece, slices))
   expect drawn.size == found.size  // No hole is outside its piece.
   expect cells.merged(drawn) == ground
@@ -79,17 +77,29 @@ fn check_pieces(polygon: Polygon, found: [Piece]) {
   expect pieces.doubled_area(again) == pieces.doubled_area(found)
 }
 
+// Compares a polygon's split with the model, and returns its pieces unless it's refused.
+fn checked_split(polygon: Polygon) -> List<Piece>? {
+  slices = model.meridians([polygon])
+  (outcome, verdict) = (try_split(polygon), model.ground(polygon, slices))
+  match (outcome, verdict) {
+    (some(found), some(ground)) => check_pieces(found, ground, slices)
+    (some(_), none) => panic("this has no clear inside, but was drawn: {polygon}")
+    // Three edges can cross at one point and leave the inside clear, which may still be refused.
+    (none, some(_)) => if not model.has_crossing(polygon) { panic("this was refused: {polygon}") }
+    (none, none) => {}
+  }
+
+  outcome
+}
+
 // Passes `judge` each polygon that's tried, with its pieces unless it's refused.
 fn grow<E>(seed: u64, step: Int, judge: fn(Polygon, List<Piece>?) fails E) {
   var grower = Grower { rng: random.new(seed), step }, polygon = Polygon { outer: [] }
   for _ in 0..60 {
     candidate = grower.edited(polygon)
-    outcome = try_split(candidate)
+    outcome = checked_split(candidate)
     judge(candidate, outcome)
-    if outcome is some(found) {
-      check_pieces(candidate, found)
-      polygon = candidate
-    }
+    if outcome is not none { polygon = candidate }
   }
 }
 
@@ -101,9 +111,6 @@ test "on the full grid, just the valid polygons are split, and each joins to its
   seed: u64,
 ) {
   grow(seed, 1, (polygon, outcome) => {
-    is_valid = not model.has_crossing(polygon)
-      and model.ground(polygon, model.meridians([polygon])) is not none
-    expect (outcome is not none) == is_valid
     if outcome is some(found) {
       joined = join(found)
       expect joined.size == 1
@@ -124,7 +131,7 @@ fn moved_east(ring: [Vertex], distance: Int) -> List<Vertex> {
 }
 
 // Here rings often touch each other, the seam and the poles.
-test "on a coarse grid, meeting the seam never gets a polygon refused" (seed: u64) {
+test "on a coarse grid, just the valid polygons are split, wherever the seam is" (seed: u64) {
   grow(seed, each(15, 30, 45) * degree, (polygon, outcome) => {
     clear_of_seam = Polygon {
       ..polygon,

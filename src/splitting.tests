@@ -77,6 +77,10 @@ test "three edges through one fractional cut are refused" {
   ) fails :tangled_ring(:outer, :crossing_on_seam(_))
 }
 
+test "three edges through one whole cut leave a clear inside, and each lobe is drawn" {
+  expect pieces_of("-176 0, 176 0, 178 -3, -178 3, 178 3, -178 -3").size == 4
+}
+
 test "a hole can't twist out through the outer ring at a vertex" {
   expect pieces_of("0 0, 9 0, 9 9, 0 9; 9 5, 3 8, 3 2, 9 5, 11 6, 11 4") fails :tangled_ring(
     :hole(1),
