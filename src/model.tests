@@ -47,8 +47,6 @@ pub fn rings_of(polygon: Polygon) -> List<List<Vertex>> { [polygon.outer] + poly
 
 fn turns(ring: [Line]) -> Int { ring.sum(line => line.x2 - line.x1) / world }
 
-pub fn circles_pole(ring: [Vertex]) -> Bool { turns(lines(ring)) != 0 }
-
 // The meridians at which these polygons, and whatever is made from them, are sliced into cells.
 pub fn meridians(polygons: [Polygon]) -> List<Int> {
   vertices = polygons.flat_map(polygon => rings_of(polygon).flat_map(ring => ring))
@@ -166,13 +164,41 @@ fn has_spike(ring: [Line]) -> Bool {
   false
 }
 
+// Twice the area between a ring and a parallel.
+fn doubled_area_to(ring: [Line], lat: Int) -> i128 {
+  ring.sum(line => (line.x2 - line.x1) * (line.y1 + line.y2 - 2 * lat)).abs()
+}
+
+// The only pole that a ring touches, or else the one on its smaller side.
+fn likely_pole(ring: [Line]) -> Pole? {
+  match (ring.any(line => line.y1 == top), ring.any(line => line.y1 == -top)) {
+    (true, false) => :north
+    (false, true) => :south
+    else => {
+      (north, south) = (doubled_area_to(ring, top), doubled_area_to(ring, -top))
+      if north < south { :north } else if south < north { :south } else { none }
+    }
+  }
+}
+
 // The ground that a polygon covers, or none if it has to be refused.
 pub fn ground(polygon: Polygon, slices: [Int]) -> List<Cell>? {
   rings = rings_of(polygon).map(ring => lines(ring))
   most_turns = min(turns(rings[0]).abs(), 1)
   if rings.any(ring => turns(ring).abs() > most_turns or has_spike(ring)) { return none }
   if rings_of(polygon).any(ring => has_ambiguous_edge(ring)) { return none }
-  enclosed(rings, polygon.pole, slices)
+  if turns(rings[0]) == 0 {
+    return if polygon.pole is none { enclosed(rings, none, slices) } else { none }
+  }
+
+  if polygon.pole is some(pole) { return enclosed(rings, pole, slices) }
+
+  // A hole that goes round too fits on just one side.
+  if rings[1..].any(hole => turns(hole) != 0) {
+    return enclosed(rings, :north, slices) else enclosed(rings, :south, slices)
+  }
+
+  enclosed(rings, try likely_pole(rings[0]), slices)
 }
 
 // The same for a piece. It's none if a hole is outside the piece.

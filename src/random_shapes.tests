@@ -39,19 +39,44 @@ fn Grower.add_vertex(edit self, edit ring: List<Vertex>) {
   ring.insert(at, @vertex_near(ring[at].position, quarter_turn))
 }
 
+fn Grower.add_hole(edit self, edit polygon: Polygon, take hole: List<Vertex>) {
+  polygon.holes.insert(@rng.below(polygon.holes.size + 1), hole)
+}
+
+// A ring that goes right round the world, near one parallel.
+fn Grower.circle(edit self) -> List<Vertex> {
+  center = Position { lon: 0, lat: @offset(quarter_turn) }
+  direction = Direction.all[@rng.below(2)]
+  var vertices = List.filled_by(1 + @rng.below(3), _ => {
+    lat = @vertex_near(center, 15 * degree).position.lat
+    Vertex { position: Position { lon: @offset(half_turn), lat }, direction }
+  })
+
+  vertices.sort_by(vertex => if direction is :east {
+    vertex.position.lon
+  } else {
+    -vertex.position.lon
+  })
+
+  vertices
+}
+
 fn Grower.edited(edit self, take polygon: Polygon) -> Polygon {
-  match @rng.below(4) {
-    _ if polygon.outer.is_empty() => polygon.outer = @ring(half_turn)
-    0 => @add_vertex(edit polygon.outer)
-    1 if not polygon.holes.is_empty() => {
+  is_first = polygon.outer.is_empty()
+  match @rng.below(10) {
+    0..=2 if is_first => polygon.outer = @circle()
+    _ if is_first => polygon.outer = @ring(half_turn)
+    0..=1 => @add_vertex(edit polygon.outer)
+    2..=3 if not polygon.holes.is_empty() => {
       hole = @rng.below(polygon.holes.size)
       @add_vertex(edit polygon.holes[hole])
     }
-    else => polygon.holes.push(@ring(45 * degree))
+    4 => polygon.pole = Pole.all.get(@rng.below(4))
+    5 => @add_hole(edit polygon, @circle())
+    else => @add_hole(edit polygon, @ring(45 * degree))
   }
 
-  pole = polygon.pole else Pole.all[@rng.below(2)]
-  Polygon { ..polygon, pole: if model.circles_pole(polygon.outer) { pole } else { none } }
+  polygon
 }
 
 fn try_split(polygon: Polygon) -> List<Piece>? {
@@ -95,7 +120,7 @@ fn checked_split(polygon: Polygon) -> List<Piece>? {
 // Passes `judge` each polygon that's tried, with its pieces unless it's refused.
 fn grow<E>(seed: u64, step: Int, judge: fn(Polygon, List<Piece>?) fails E) {
   var grower = Grower { rng: random.new(seed), step }, polygon = Polygon { outer: [] }
-  for _ in 0..60 {
+  for _ in 0..75 {
     candidate = grower.edited(polygon)
     outcome = checked_split(candidate)
     judge(candidate, outcome)

@@ -126,6 +126,12 @@ test "a hole round the world leaves a band, whichever ring is the outer one" {
   expect pieces_of("180 20 east; 180 10 west") == [band]
 }
 
+test "the hole that goes round decides the pole, wherever it's listed" {
+  small = "0 12, 5 15, 9 12"
+  holes = each("{small}; 180 20 east", "180 20 east; {small}")
+  expect pieces_of("180 10 east; {holes}") == [piece("-180 10, 180 10, 180 20, -180 20; {small}")]
+}
+
 test "a ring may run along the pole that it circles" {
   expect pieces_of("180 60, -10 90, 10 90")
     == [piece("-180 60, -10 90, -180 90"), piece("10 90, 180 60, 180 90")]
