@@ -1,14 +1,11 @@
 // Grows polygons by random edits, and compares each one's split and join with the model.
 import random { Rng }
-import ./bounds { Bounds }
-import ./cells { Cell }
+import ./comparing { checked_split, try_split }
 import ./grid {
   Direction, Pole, Polygon, Position, Vertex, degree, full_turn, half_turn, quarter_turn,
 }
 import ./joining { join }
-import ./model
 import ./pieces { Piece }
-import ./splitting { split }
 
 // Coordinates are multiples of `step`.
 type Grower { rng: Rng, step: Int }
@@ -77,44 +74,6 @@ fn Grower.edited(edit self, take polygon: Polygon) -> Polygon {
   }
 
   polygon
-}
-
-fn try_split(polygon: Polygon) -> List<Piece>? {
-  result = split(polygon) catch _ { return none }
-  result.pieces
-}
-
-fn check_pieces(found: [Piece], ground: [Cell], slices: [Int]) {
-  drawn = found.filter_map(piece => model.drawn_ground(piece, slices))
-  expect drawn.size == found.size  // No hole is outside its piece.
-  expect cells.merged(drawn) == ground
-  expect found.size == cells.count_parts(ground, wraps: false)
-
-  box = Bounds.around(found)
-  expect model.box(ground) == [box.arc.west, box.south, box.arc.east, box.north]
-
-  joined = join(found)
-  expect joined.size == cells.count_parts(ground, wraps: true)
-  expect cells.merged(joined.filter_map(each => model.ground(each, slices))) == ground
-
-  again = joined.flat_map(each => split(each).pieces)
-  expect again.size == found.size
-  expect pieces.doubled_area(again) == pieces.doubled_area(found)
-}
-
-// Compares a polygon's split with the model, and returns its pieces unless it's refused.
-fn checked_split(polygon: Polygon) -> List<Piece>? {
-  slices = model.meridians([polygon])
-  (outcome, verdict) = (try_split(polygon), model.ground(polygon, slices))
-  match (outcome, verdict) {
-    (some(found), some(ground)) => check_pieces(found, ground, slices)
-    (some(_), none) => panic("this has no clear inside, but was drawn: {polygon}")
-    // Three edges can cross at one point and leave the inside clear, which may still be refused.
-    (none, some(_)) => if not model.has_crossing(polygon) { panic("this was refused: {polygon}") }
-    (none, none) => {}
-  }
-
-  outcome
 }
 
 // Passes `judge` each polygon that's tried, with its pieces unless it's refused.
