@@ -7,12 +7,14 @@ import ./grid {
 import ./joining { join }
 import ./pieces { Piece }
 
-// Coordinates are multiples of `step`.
-type Grower { rng: Rng, step: Int }
+// Rings start within `reach` of `home`, and their coordinates go by `step`.
+data Canvas { step: Int = 1, home: Position = Position { lon: 0, lat: 0 }, reach: Int = half_turn }
+
+type Grower { rng: Rng, canvas: Canvas }
 
 fn Grower.offset(edit self, limit: Int) -> Int {
-  steps = limit / @step
-  (@rng.below(2 * steps + 1) - steps) * @step
+  steps = limit / @canvas.step
+  (@rng.below(2 * steps + 1) - steps) * @canvas.step
 }
 
 fn on_map(lon: Int) -> Int {
@@ -27,13 +29,13 @@ fn Grower.vertex_near(edit self, center: Position, reach: Int) -> Vertex {
 }
 
 fn Grower.ring(edit self, reach: Int) -> List<Vertex> {
-  center = @vertex_near(Position { lon: 0, lat: 0 }, half_turn).position
+  center = @vertex_near(@canvas.home, @canvas.reach).position
   List.filled_by(1 + @rng.below(4), _ => @vertex_near(center, reach))
 }
 
 fn Grower.add_vertex(edit self, edit ring: List<Vertex>) {
   at = @rng.below(ring.size)
-  ring.insert(at, @vertex_near(ring[at].position, quarter_turn))
+  ring.insert(at, @vertex_near(ring[at].position, @canvas.reach / 2))
 }
 
 fn Grower.add_hole(edit self, edit polygon: Polygon, take hole: List<Vertex>) {
@@ -42,10 +44,10 @@ fn Grower.add_hole(edit self, edit polygon: Polygon, take hole: List<Vertex>) {
 
 // A ring that goes right round the world, near one parallel.
 fn Grower.circle(edit self) -> List<Vertex> {
-  center = Position { lon: 0, lat: @offset(quarter_turn) }
+  center = @vertex_near(@canvas.home, @canvas.reach).position
   direction = Direction.all[@rng.below(2)]
   var vertices = List.filled_by(1 + @rng.below(3), _ => {
-    lat = @vertex_near(center, 15 * degree).position.lat
+    lat = @vertex_near(center, @canvas.reach / 12).position.lat
     Vertex { position: Position { lon: @offset(half_turn), lat }, direction }
   })
 
@@ -62,7 +64,7 @@ fn Grower.edited(edit self, take polygon: Polygon) -> Polygon {
   is_first = polygon.outer.is_empty()
   match @rng.below(10) {
     0..=2 if is_first => polygon.outer = @circle()
-    _ if is_first => polygon.outer = @ring(half_turn)
+    _ if is_first => polygon.outer = @ring(@canvas.reach)
     0..=1 => @add_vertex(edit polygon.outer)
     2..=3 if not polygon.holes.is_empty() => {
       hole = @rng.below(polygon.holes.size)
@@ -70,15 +72,15 @@ fn Grower.edited(edit self, take polygon: Polygon) -> Polygon {
     }
     4 => polygon.pole = Pole.all.get(@rng.below(4))
     5 => @add_hole(edit polygon, @circle())
-    else => @add_hole(edit polygon, @ring(45 * degree))
+    else => @add_hole(edit polygon, @ring(@canvas.reach / 4))
   }
 
   polygon
 }
 
 // Passes `judge` each polygon that's tried, with its pieces unless it's refused.
-fn grow<E>(seed: u64, step: Int, judge: fn(Polygon, List<Piece>?) fails E) {
-  var grower = Grower { rng: random.new(seed), step }, polygon = Polygon { outer: [] }
+fn grow<E>(seed: u64, canvas: Canvas, judge: fn(Polygon, List<Piece>?) fails E) {
+  var grower = Grower { rng: random.new(seed), canvas }, polygon = Polygon { outer: [] }
   for _ in 0..75 {
     candidate = grower.edited(polygon)
     outcome = checked_split(candidate)
@@ -94,7 +96,7 @@ fn positions(ring: [Vertex]) -> List<(Int, Int)> {
 test "on the full grid, just the valid polygons are split, and each joins to its own vertices" (
   seed: u64,
 ) {
-  grow(seed, 1, (polygon, outcome) => {
+  grow(seed, Canvas {}, (polygon, outcome) => {
     if outcome is some(found) {
       joined = join(found)
       expect joined.size == 1
@@ -116,7 +118,7 @@ fn moved_east(ring: [Vertex], distance: Int) -> List<Vertex> {
 
 // Here rings often touch each other, the seam and the poles.
 test "on a coarse grid, just the valid polygons are split, wherever the seam is" (seed: u64) {
-  grow(seed, each(15, 30, 45) * degree, (polygon, outcome) => {
+  grow(seed, Canvas { step: each(15, 30, 45) * degree }, (polygon, outcome) => {
     clear_of_seam = Polygon {
       ..polygon,
       outer: moved_east(polygon.outer, 7),
@@ -127,4 +129,10 @@ test "on a coarse grid, just the valid polygons are split, wherever the seam is"
       expect outcome is some(found) and pieces.doubled_area(found) == pieces.doubled_area(moved)
     }
   })
+}
+
+// Here nearly every cut is a fraction, and a piece may be far less than a grid square.
+test "shapes a few millionths wide at the seam are split as the model says" (seed: u64) {
+  home = Position { lon: half_turn, lat: each(0, quarter_turn, 5 - quarter_turn) }
+  grow(seed, Canvas { home, reach: each(4, 12) }, (_, _) => {})
 }
