@@ -35,6 +35,8 @@
 - Parts of a polygon that meet only at points are separate pieces, and join into separate polygons. An
   edge that another ring touches in its middle gains a vertex there.
 - A shape's polygons aren't compared with each other. Where they overlap, the area counts twice.
+- Of two boxes that are as narrow, the one with the least `west` is printed, so it crosses the seam only
+  if that makes it narrower.
 - Printed rings have their area on the left, so outer rings run counterclockwise and holes clockwise.
   Each starts at its least longitude, and then latitude. Only GeoJSON repeats the first vertex.
 - `join` gives back the same ground, but not always the same spelling. It drops repeated vertices and

@@ -28,3 +28,8 @@ test "a box around islands leaves out the widest gap" {
 test "of two boxes that are as narrow, the one that doesn't cross the seam wins" {
   expect box(["-100 0, -80 0, -80 5", "80 0, 100 0, 100 5"]) == [-100, 0, 100, 5]
 }
+
+test "of two gaps that are as wide, away from the seam, the western one is left out" {
+  expect box(["-175 0, -165 0, -165 5", "-5 0, 5 0, 5 5", "165 -9, 175 0, 175 7"])
+    == [-5, -9, -165, 7]
+}

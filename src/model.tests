@@ -206,6 +206,15 @@ pub fn drawn_ground(piece: Piece, slices: [Int]) -> List<Cell>? {
   enclosed(([piece.outer] + piece.holes).map(ring => flat_lines(ring)), none, slices)
 }
 
+// Twice the area of a polygon that names its pole, if it circles one.
+pub fn doubled_area(polygon: Polygon) -> i128 {
+  areas = rings_of(polygon).map(ring => {
+    doubled_area_to(lines(ring), if polygon.pole == :south { -top } else { top })
+  })
+
+  areas[0] - areas[1..].sum(area => area)
+}
+
 fn separates(line: Line, other: Line) -> Bool {
   (width, rise) = (line.x2 - line.x1, line.y2 - line.y1)
   first = width * (other.y1 - line.y1) - rise * (other.x1 - line.x1)
