@@ -142,3 +142,47 @@ test "split prints each shape's ground, box and area, and join prints that groun
     check_shape(shape, printed.at("shapes").item(index), rejoined.at("shapes").item(index))
   }
 }
+
+// Reads degrees, as millionths of the grid's unit.
+fn fine(node: Node) -> Int { node.decimal(-180_000_000_000_000, 180_000_000_000_000, 12) }
+
+fn check_geojson_ring(ring: Node, exact: [Point]) {
+  expect ring.items().count() == exact.size + 1
+  for i, point in exact + [exact[0]] {
+    expect ring.item(i).items().count() == 2
+    expect fine(ring.item(i).item(0)) == point.lon * 1_000_000
+    error = i128(fine(ring.item(i).item(1))) * point.lat.denominator
+      - i128(point.lat.numerator) * 1_000_000
+    expect 2 * error.abs() <= point.lat.denominator
+  }
+}
+
+fn check_feature(feature: Node, exact: Node) {
+  expect feature.at("type").text() == "Feature"
+  expect feature.at("bbox").items().map(fine)
+    == read_box(exact.at("bbox")).map(side => side * 1_000_000)
+  expect feature.at("properties").at("name").opt_text() == exact.at("name").opt_text()
+  for member in ["area", "explanation"] {
+    expect feature.at("properties").at(member).equals(exact.at(member))
+  }
+
+  expect feature.at("geometry").at("type").text() == "MultiPolygon"
+  coordinates = feature.at("geometry").at("coordinates")
+  pieces = exact.at("pieces").items().map(read_piece)
+  expect coordinates.items().count() == pieces.size
+  for index, piece in pieces {
+    expect coordinates.item(index).items().count() == 1 + piece.holes.size
+    for at, ring in [piece.outer] + piece.holes {
+      check_geojson_ring(coordinates.item(index).item(at), ring)
+    }
+  }
+}
+
+test "GeoJSON has every ring of the exact form, closed, and to the nearest 12th place" (seed: u64) {
+  input = input_for(drawn_shapes(seed))
+  (collection, exact) = (json.parse(split_to_geojson(input)), json.parse(split(input)))
+  expect collection.at("features").items().count() == exact.at("shapes").items().count()
+  for index in 0..exact.at("shapes").items().count() {
+    check_feature(collection.at("features").item(index), exact.at("shapes").item(index))
+  }
+}
