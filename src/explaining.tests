@@ -33,3 +33,41 @@ test "the choice of a pole is explained" {
   expect explained("0 10 east; 0 20 east")
     .has("Polygon 1: hole 1 goes round the world, which leaves a band.")
 }
+
+test "each reason for a pole is told apart" {
+  cases: List<(Str, grid.Pole?, Str)> = [
+    ("0 60 east", :south, "south pole, which is inside because that is the pole given."),
+    (
+      "0 60 east; 0 50 east",
+      none,
+      "south pole, which is inside because a hole on that side goes round too.",
+    ),
+    (
+      "0 -60, 90 -60, 91 90, 92 -60, -170 -60",
+      none,
+      "north pole, which is inside because the ring touches only that pole.",
+    ),
+  ]
+  for (text, pole, ending) in cases {
+    shape = shapes.Shape { name: none, polygons: [grid.Polygon { ..polygon(text), pole }] }
+    expect explain(shape.split()).has("Polygon 1: the outer ring circles the {ending}")
+  }
+}
+
+test "an edge between the seam's two names is explained as dropped" {
+  expect explained("170 0, 180 0, -180 0, 170 10")[0]
+    .ends_with("Its ends are the same place, so it is dropped.")
+}
+
+test "each polygon is explained under its own number, and they share one box" {
+  polygons = [
+    polygon("0 0, 10 0, 0 10"),
+    polygon("170 0, -170 0, -170 30, 170 30; 172 1, 174 1, 172 3"),
+  ]
+  expect explain(shapes.Shape { name: none, polygons }.split()).last_items(4) == [
+    "Polygon 2: the outer ring circles no pole.",
+    "Polygon 2: it is drawn as 2 pieces, with 1 hole.",
+    "The narrowest box is 190° wide, from 0° east across the seam to 170°W, and from 0° to 30°N.",
+    "The grid area is exactly 648000000000000 square millionths of a degree, before and after splitting.",
+  ]
+}

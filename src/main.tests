@@ -64,6 +64,54 @@ test "a half-world edge is refused until its direction is given" with scenarios 
   })
 }
 
+test "each refusal names the ring at fault, and says why" with scenarios {
+  square = `"outer":[[0,0],[9,0],[9,9],[0,9]]`
+  cases: List<(Text, Str)> = [
+    (`"outer":[[0,1,"east"],[0,2,"east"]]`, "the outer ring goes round the world 2 times"),
+    (
+      `"outer":[[179999999,0],[180000000,0],[180000000,9],[180000000,5]]`,
+      "the outer ring doubles back along the seam at [180000000,9]",
+    ),
+    (`"outer":[[0,0,"east"]]`, "the outer ring divides the world into equal halves"),
+    (square + `,"pole":"north"`, "a pole is given, but the outer ring doesn't go round the world"),
+    (
+      square + `,"holes":[[[1,1],[2,1],[1,2]],[[0,5,"east"]]]`,
+      "hole 2 goes round the world, but the outer ring doesn't",
+    ),
+    (square + `,"holes":[[[1,1],[2,1],[1,2]],[[5,5]]]`, "hole 2 has no area"),
+    (
+      `"outer":[[0,0],[9,9],[9,0],[0,5]]`,
+      "the outer ring crosses or overlaps itself: the edge [9,9] to [0,0] crosses the edge [0,5] to [9,0]",
+    ),
+    (
+      square + `,"holes":[[[11,1],[12,1],[11,2]]]`,
+      "each hole has to lie inside the outer ring and outside the other holes, but there's no clear inside near [11,1]",
+    ),
+    (
+      `"outer":[[0,-90000000,"east"]],"pole":"north","holes":[[[0,-90000000,"east"]]]`,
+      "the holes leave no area",
+    ),
+  ]
+  with_tool(() => {
+    for (members, message) in cases {
+      expect refusal("split", one_polygon(members)).starts_with("shape 1: polygon 1: {message}")
+    }
+  })
+}
+
+test "a refusal in a later shape is placed, and leaves no output from the earlier ones"
+    with scenarios {
+  good = `{"outer":[[0,0],[1,0],[0,1]]}`
+  input =
+    `{"shapes":[{"polygons":[` + good + `]},{"name":"B","polygons":[` + good + `,{"outer":[]}]}]}`
+  with_tool(() => {
+    for command in ["split", "split --geojson", "explain"] {
+      expect refusal(command, input)
+        .starts_with(`shape 2 ("B"): polygon 2: the outer ring has no area`)
+    }
+  })
+}
+
 test "malformed input is refused, with its place" with scenarios {
   cases: List<(Str, Str)> = [
     (
@@ -106,6 +154,18 @@ test "join refuses pieces that aren't all there" with scenarios {
     expect refusal("join", one_piece("[180000000,1]", `,"area":"1"`))
       .starts_with(`shape 1: the pieces have an area of 0.5, and not the stated "1"`)
     expect run_command("join", input: one_piece("[180000000,1]")).exit_code == 0
+  })
+}
+
+test "join counts pieces within their polygon, and refuses those that overlap" with scenarios {
+  piece = `{"polygon":7,"outer":[[0,0],[9,0],[0,9]]}`
+  before = `{"shapes":[{"pieces":[{"outer":[[0,0],[9,0],[0,9]]},` + piece + ","
+  with_tool(() => {
+    expect refusal("join", before + `{"polygon":7,"outer":[[5,5]]}]}]}`)
+      == "shape 1: polygon 7: piece 2: the outer ring has no area"
+    expect refusal("join", before + piece + "]}]}").starts_with(
+      "shape 1: polygon 7: pieces may only share edges at the seam, and may not overlap"
+    )
   })
 }
 
