@@ -1,6 +1,7 @@
 // Finds the narrowest box, on the grid that wraps, around a shape's pieces.
 import ./grid { Latitude, Longitude, full_turn }
 import ./pieces { Piece }
+import ./plane { Fraction, Point }
 
 // The longitudes that one piece covers.
 data Extent { west: Longitude, east: Longitude } where west < east
@@ -66,19 +67,74 @@ fn narrowest_arc(extents: [Extent]) -> Arc {
   if wrapped is some(arc) and arc.width() < flat.width() { arc } else { flat }
 }
 
-fn range_of(numbers: [Int]) -> (Int, Int) {
-  (some(least), some(most)) = (numbers.min(), numbers.max()) else panic("a piece has vertices")
-  (least, most)
+// A piece doesn't wrap, so if the arc does, the whole piece has to be in one of its two parts.
+pub spec fn Arc.holds(self, piece: Piece) -> Bool {
+  is_past_west = every point in piece.outer { @west <= point.lon }
+  is_short_of_east = every point in piece.outer { point.lon <= @east }
+  if @west <= @east { is_past_west and is_short_of_east } else { is_past_west or is_short_of_east }
+}
+
+spec fn is_between(south: Int, north: Int, lat: Fraction) -> Bool {
+  south * lat.denominator <= lat.numerator <= north * lat.denominator
+}
+
+pub spec fn Bounds.holds(self, piece: Piece) -> Bool {
+  @arc.holds(piece) and every point in piece.outer { is_between(@south, @north, point.lat) }
+}
+
+// It's no wider than the other box, and reaches no further south or north.
+pub spec fn Bounds.is_as_tight_as(self, other: Bounds) -> Bool {
+  @arc.width() <= other.arc.width() and other.south <= @south and @north <= other.north
+}
+
+fn extent_of(piece: Piece) -> Extent {
+  claim every arc: Arc { holds(arc, result) == arc.holds(piece) }
+
+  lons = piece.outer.map(point => point.lon)
+  (some(west), some(east)) = (lons.min(), lons.max()) else panic("a piece has vertices")
+  Extent { west, east }
+}
+
+// Rounding outward never widens the box: a fractional cut lies between two whole vertices, so it's
+// never the furthest north or south.
+fn rounded_outward(point: Point) -> (Latitude, Latitude) {
+  claim every south: Latitude {
+    every north: Latitude {
+      is_between(south, north, point.lat) == (south <= result.0 and result.1 <= north)
+    }
+  }
+
+  (above, below) = (point.lat.numerator, point.lat.denominator)
+  (above.floor_div(below), above.ceil_div(below))
+}
+
+fn latitudes_of(piece: Piece) -> (Latitude, Latitude) {
+  claim every south: Latitude {
+    every north: Latitude {
+      (every point in piece.outer { is_between(south, north, point.lat) })
+        == (south <= result.0 and result.1 <= north)
+    }
+  }
+
+  range_of(piece.outer.map(rounded_outward))
+}
+
+fn range_of(ranges: [(Latitude, Latitude)]) -> (Latitude, Latitude) {
+  claim every range in ranges { result.0 <= range.0 and range.1 <= result.1 }
+  claim any range in ranges { range.0 == result.0 }
+  claim any range in ranges { range.1 == result.1 }
+
+  least = ranges.min_by(range => range.0) else panic("a piece has vertices")
+  most = ranges.max_by(range => range.1) else panic("a piece has vertices")
+  (least.0, most.1)
 }
 
 pub fn Bounds.around(all: [Piece]) -> Bounds {
-  extents = all.map(piece => {
-    (west, east) = range_of(piece.outer.map(point => Int(point.lon)))
-    Extent { west, east }
-  })
+  claim every piece in all { result.holds(piece) }
+  claim every other: Bounds {
+    if every piece in all { other.holds(piece) } { result.is_as_tight_as(other) }
+  }
 
-  // A fractional cut lies between two whole vertices, so it's never the furthest north or south.
-  whole = all.flat_map(piece => piece.outer.filter(point => point.lat.is_whole()))
-  (south, north) = range_of(whole.map(point => Int(point.lat.numerator)))
-  Bounds { arc: narrowest_arc(extents), south, north }
+  (south, north) = range_of(all.map(latitudes_of))
+  Bounds { arc: narrowest_arc(all.map(extent_of)), south, north }
 }

@@ -16,7 +16,26 @@ pub data PiecedShape { name: Text?, pieces: List<NumberedPiece>, area: Text? }
 // Says which polygon is at fault, and why.
 pub data Refused { message: Text }
 
+spec fn holds_all(box: Bounds, polygons: [Split]) -> Bool {
+  every polygon in polygons {
+    every piece in polygon.pieces { box.holds(piece) }
+  }
+}
+
 pub fn Shape.split(self) -> SplitShape {
+  // No polygon is left out, and the box is the tightest one around them all.
+  claim if succeeds {
+    result.polygons.size == @polygons.size
+      and every i, polygon in @polygons { result.polygons[i] == splitting.split(polygon) }
+  }
+
+  claim if succeeds { holds_all(result.bounds, result.polygons) }
+  claim if succeeds {
+    every other: Bounds {
+      if holds_all(other, result.polygons) { result.bounds.is_as_tight_as(other) }
+    }
+  }
+
   var polygons = List<Split>()
   for index, polygon in @polygons {
     polygons.push(splitting.split(polygon) catch refusal {
