@@ -18,7 +18,49 @@ fn unwrap(vertices: [Vertex], name: RingName) -> Ring {
   }
 }
 
+spec fn circles(ring: Ring) -> Bool { ring.travel() != 0 }
+
+spec fn circles_at_most_once(ring: Ring) -> Bool {
+  ring.travel() == 0 or ring.travel().abs() == 360_000_000
+}
+
+spec fn opposite(pole: Pole) -> Pole {
+  if pole is :north { :south } else { :north }
+}
+
+// Nothing but the sizes of its two sides can say which pole is inside the outer ring.
+spec fn has_no_clue(outer: Ring, holes: [Ring], given: Pole?) -> Bool {
+  given is none
+    and (every hole in holes { not circles(hole) })
+    and outer.touches(:north) == outer.touches(:south)
+}
+
 fn cap_of(outer: Ring, holes: [Ring], given: Pole?) -> Cap? {
+  proved require circles_at_most_once(outer), every hole in holes { circles_at_most_once(hole) }
+  claim fails
+    == if circles(outer) {
+      has_no_clue(outer, holes, given)
+        and outer.doubled_area_to(:north) == outer.doubled_area_to(:south)
+    } else {
+      given is not none or any hole in holes { circles(hole) }
+    }
+
+  claim if succeeds { (result is not none) == circles(outer) }
+  claim if succeeds and result is some(cap) {
+    match cap.reason {
+      :given => given == cap.pole
+      :has_circling_hole => given is none and any hole in holes {
+        circles(hole) and hole.doubled_area_to(cap.pole) <= outer.doubled_area_to(cap.pole)
+      }
+      :touched => given is none
+        and (every hole in holes { not circles(hole) })
+        and outer.touches(cap.pole)
+        and not outer.touches(opposite(cap.pole))
+      :smaller_side => has_no_clue(outer, holes, given)
+        and outer.doubled_area_to(cap.pole) < outer.doubled_area_to(opposite(cap.pole))
+    }
+  }
+
   circling_hole = holes.find_where(hole => hole.turns() != 0)
   if outer.turns() == 0 {
     if circling_hole is some(index) { fail Refusal.only_hole_circles(:hole(index + 1)) }
@@ -30,6 +72,8 @@ fn cap_of(outer: Ring, holes: [Ring], given: Pole?) -> Cap? {
 
   north = outer.doubled_cap_area(:north)
   if circling_hole is some(index) {
+    proof rings.sides_make_up_the_world(outer)
+    proof rings.sides_make_up_the_world(holes[index])
     pole: Pole = if holes[index].doubled_cap_area(:north) < north { :north } else { :south }
     return Cap { pole, reason: :has_circling_hole }
   }
@@ -44,6 +88,20 @@ fn cap_of(outer: Ring, holes: [Ring], given: Pole?) -> Cap? {
 }
 
 pub fn Region.new(polygon: Polygon) -> Region {
+  claim if succeeds {
+    result.rings.size == 1 + polygon.holes.size
+      and result.rings[0] == unwrap(polygon.outer, :outer)
+      and every i, hole in polygon.holes { result.rings[i + 1] == unwrap(hole, :hole(i + 1)) }
+  }
+
+  claim if succeeds {
+    every ring in result.rings { circles_at_most_once(ring) }
+  }
+
+  claim if succeeds {
+    result.cap == cap_of(result.rings[0], result.rings[1..], polygon.pole)
+  }
+
   var unwrapped: List<Ring> = [unwrap(polygon.outer, :outer)]
   for index, hole in polygon.holes { unwrapped.push(unwrap(hole, :hole(index + 1))) }
   for index, ring in unwrapped {

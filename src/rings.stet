@@ -55,6 +55,9 @@ spec fn is_ambiguous(from: Vertex, to: Vertex) -> Bool {
   from.direction is none and (to.position.lon - from.position.lon).abs() == 180_000_000
 }
 
+// How far the ring goes to the east, all told.
+pub spec fn Ring.travel(self) -> Int { @edges.sum(edge => Int(edge.span)) }
+
 // Makes an edge from each vertex to the next, and from the last to the first.
 pub fn unwrap(vertices: [Vertex]) -> Ring {
   claim succeeds == every i in 0..vertices.size {
@@ -70,8 +73,17 @@ pub fn unwrap(vertices: [Vertex]) -> Ring {
     }
   }
 
+  claim if succeeds { result.travel() % 360_000_000 == 0 }
+
   var edges = List<Edge>()
   for i, vertex in vertices {
+    invariant if i > 0 {
+      (
+        vertices[0].position.lon + edges.sum(edge => Int(edge.span))
+          - vertices[i % vertices.size].position.lon
+      ) % 360_000_000 == 0
+    }
+
     from = vertex.position
     to = vertices[(i + 1) % vertices.size].position
     span = span_between(from.lon, to.lon, vertex.direction) else fail AmbiguousEdge { from, to }
@@ -88,9 +100,19 @@ pub fn Ring.reversed(self) -> Ring {
 }
 
 // How many times the ring goes round the world to the east. It circles a pole unless this is 0.
-pub fn Ring.turns(self) -> Int { @edges.sum(edge => Int(edge.span)) / full_turn }
+pub fn Ring.turns(self) -> Int {
+  claim if @travel() % 360_000_000 == 0 { result * 360_000_000 == @travel() }
 
-pub fn Ring.touches(self, pole: Pole) -> Bool { @edges.any(edge => edge.from.lat == pole.lat) }
+  @edges.sum(edge => Int(edge.span)) / full_turn
+}
+
+pub fn Ring.touches(self, pole: Pole) -> Bool {
+  claim result == any edge in @edges {
+    edge.from.lat == (if pole is :north { 90_000_000 } else { -90_000_000 })
+  }
+
+  @edges.any(edge => edge.from.lat == pole.lat)
+}
 
 // A place away from the poles where the ring goes along the seam and straight back.
 pub fn Ring.spike_on_seam(self) -> Position? {
@@ -120,8 +142,24 @@ pub fn Ring.has_inside_on_left(self, pole: Pole?) -> Bool {
   }
 }
 
-// Twice the area between a pole and a ring that goes round the world once.
+// Twice the area between a pole and a ring that goes round the world once, added up edge by edge.
+pub spec fn Ring.doubled_area_to(self, pole: Pole) -> Int {
+  eastward = match pole {
+    :north => @edges.sum(edge => edge.span * (180_000_000 - edge.from.lat - edge.to.lat))
+    :south => @edges.sum(edge => edge.span * (180_000_000 + edge.from.lat + edge.to.lat))
+  }
+
+  if @travel() > 0 { eastward } else { -eastward }
+}
+
+pub proof fn sides_make_up_the_world(ring: Ring) {
+  require ring.travel().abs() == 360_000_000
+  claim ring.doubled_area_to(:north) + ring.doubled_area_to(:south) == 2 * 360_000_000 * 180_000_000
+}
+
 pub fn Ring.doubled_cap_area(self, pole: Pole) -> i128 {
+  claim if @travel().abs() == 360_000_000 { result == @doubled_area_to(pole) }
+
   hemisphere = i128(full_turn) * half_turn
   south_of_equator = @doubled_area() * @turns()
   match pole {

@@ -44,6 +44,8 @@ fn faces_of(region: Region) -> List<List<Segment>> {
 }
 
 pub fn split(polygon: Polygon) -> Split {
+  claim if succeeds { result.region == Region(polygon) }
+
   // This holds because it's checked on every call.
   claim if succeeds {
     pieces.doubled_area(result.pieces) == result.region.doubled_area()
