@@ -13,6 +13,9 @@ pub data Cap { pole: Pole, reason: PoleReason }
 pub data Region { rings: List<Ring>, cap: Cap? }
 
 fn unwrap(vertices: [Vertex], name: RingName) -> Ring {
+  claim fails == rings.has_ambiguous_edge(vertices)
+
+  proof rings.closing_vertex_hides_no_edge(vertices)
   rings.unwrap(rings.without_closing_vertex(vertices)) catch edge {
     fail Refusal.half_world(name, edge)
   }
@@ -87,7 +90,13 @@ fn cap_of(outer: Ring, holes: [Ring], given: Pole?) -> Cap? {
   Cap { pole: if north < south { :north } else { :south }, reason: :smaller_side }
 }
 
+pub spec fn has_ambiguous_edge(polygon: Polygon) -> Bool {
+  rings.has_ambiguous_edge(polygon.outer)
+    or any hole in polygon.holes { rings.has_ambiguous_edge(hole) }
+}
+
 pub fn Region.new(polygon: Polygon) -> Region {
+  claim (fails Refusal.half_world(_, _)) == has_ambiguous_edge(polygon)
   claim if succeeds {
     result.rings.size == 1 + polygon.holes.size
       and result.rings[0] == unwrap(polygon.outer, :outer)
@@ -103,8 +112,17 @@ pub fn Region.new(polygon: Polygon) -> Region {
   }
 
   var unwrapped: List<Ring> = [unwrap(polygon.outer, :outer)]
-  for index, hole in polygon.holes { unwrapped.push(unwrap(hole, :hole(index + 1))) }
+  for index, hole in polygon.holes {
+    // Stating this keeps the proof quick.
+    invariant every done in unwrapped { done.travel() % 360_000_000 == 0 }
+
+    unwrapped.push(unwrap(hole, :hole(index + 1)))
+  }
+
   for index, ring in unwrapped {
+    // Stating this keeps the proof quick.
+    invariant every done in unwrapped[..index] { circles_at_most_once(done) }
+
     turns = ring.turns().abs()
     if turns > 1 { fail Refusal.too_many_turns(RingName.at(index), turns) }
 

@@ -4,6 +4,7 @@ import ./bounds { Bounds }
 import ./grid { Polygon }
 import ./joining
 import ./pieces { Piece }
+import ./regions
 import ./splitting { Split }
 
 pub data Shape { name: Text?, polygons: List<Polygon> } where not polygons.is_empty()
@@ -23,6 +24,8 @@ spec fn holds_all(box: Bounds, polygons: [Split]) -> Bool {
 }
 
 pub fn Shape.split(self) -> SplitShape {
+  claim if any polygon in @polygons { regions.has_ambiguous_edge(polygon) } { fails }
+
   // No polygon is left out, and the box is the tightest one around them all.
   claim if succeeds {
     result.polygons.size == @polygons.size

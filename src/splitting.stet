@@ -22,6 +22,8 @@ fn flat_boundary(ring: Ring, inside: Pole?) -> List<Segment> {
 
 // Each ring is swept alone first, so that one ring's fault can't be hidden by another's.
 fn faces_of(region: Region) -> List<List<Segment>> {
+  claim never (fails Refusal.half_world(_, _))
+
   var boundary = List<Segment>()
   for index, ring in region.rings {
     name = RingName.at(index)
@@ -44,6 +46,7 @@ fn faces_of(region: Region) -> List<List<Segment>> {
 }
 
 pub fn split(polygon: Polygon) -> Split {
+  claim (fails Refusal.half_world(_, _)) == regions.has_ambiguous_edge(polygon)
   claim if succeeds { result.region == Region(polygon) }
 
   // This holds because it's checked on every call.
