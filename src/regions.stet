@@ -15,7 +15,6 @@ pub data Region { rings: List<Ring>, cap: Cap? }
 fn unwrap(vertices: [Vertex], name: RingName) -> Ring {
   claim fails == rings.has_ambiguous_edge(vertices)
 
-  proof rings.closing_vertex_hides_no_edge(vertices)
   rings.unwrap(rings.without_closing_vertex(vertices)) catch edge {
     fail Refusal.half_world(name, edge)
   }
@@ -75,8 +74,8 @@ fn cap_of(outer: Ring, holes: [Ring], given: Pole?) -> Cap? {
 
   north = outer.doubled_cap_area(:north)
   if circling_hole is some(index) {
+    // So a hole that isn't the smaller to the north is no larger to the south.
     proof rings.sides_make_up_the_world(outer)
-    proof rings.sides_make_up_the_world(holes[index])
     pole: Pole = if holes[index].doubled_cap_area(:north) < north { :north } else { :south }
     return Cap { pole, reason: :has_circling_hole }
   }

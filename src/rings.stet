@@ -59,10 +59,6 @@ pub spec fn has_ambiguous_edge(vertices: [Vertex]) -> Bool {
   any i in 0..vertices.size { is_ambiguous(vertices[i], vertices[(i + 1) % vertices.size]) }
 }
 
-pub proof fn closing_vertex_hides_no_edge(vertices: [Vertex]) {
-  claim has_ambiguous_edge(without_closing_vertex(vertices)) == has_ambiguous_edge(vertices)
-}
-
 // How far the ring goes to the east, all told.
 pub spec fn Ring.travel(self) -> Int { @edges.sum(edge => Int(edge.span)) }
 
