@@ -29,3 +29,7 @@ test "loose segments that run opposite ways cancel" {
 test "a path that has its area on the wrong side is refused" {
   expect added(path("180 0, 170 5, 180 10")) fails :inside_out(_)
 }
+
+test "a stretch of the border that would be passed twice is refused" {
+  expect added(path("180 30, 160 15, 180 0") + path("180 20, 170 15, 180 10")) fails :inside_out(_)
+}

@@ -12,6 +12,22 @@ pub fn try_split(polygon: Polygon) -> List<Piece>? {
   result.pieces
 }
 
+// Reverses every other ring.
+fn rewound(all: [Piece]) -> List<Piece> {
+  var turned = copy all, count = 0
+  for edit piece in turned {
+    for edit hole in piece.holes {
+      if count % 2 == 0 { hole.reverse() }
+      count += 1
+    }
+
+    if count % 2 == 0 { piece.outer.reverse() }
+    count += 1
+  }
+
+  turned
+}
+
 fn check_pieces(found: [Piece], ground: [Cell], slices: [Int]) {
   drawn = found.filter_map(piece => model.drawn_ground(piece, slices))
   expect drawn.size == found.size  // No hole is outside its piece.
@@ -22,6 +38,7 @@ fn check_pieces(found: [Piece], ground: [Cell], slices: [Int]) {
   expect model.box(ground) == [box.arc.west, box.south, box.arc.east, box.north]
 
   joined = join(found)
+  expect join(rewound(found)) == joined
   expect joined.size == cells.count_parts(ground, wraps: true)
   expect cells.merged(joined.filter_map(each => model.ground(each, slices))) == ground
 

@@ -56,3 +56,19 @@ test "pieces with no clear inside are refused" {
   )
   expect join([triangle, triangle]) fails :overlapping(_)
 }
+
+test "one piece's faulty hole can't be hidden by other rings" {
+  square = "0 0, 9 0, 9 9, 0 9"
+  stray = piece("20 0, 29 0, 20 9; 21 1, 21 2, 22 1; 1 1, 1 2, 2 1")
+  expect join([piece(square), stray]) fails :bad_piece(2, :misplaced_hole(_))
+  expect join([piece("{square}; 9 5, 3 8, 3 2, 9 5, 11 6, 11 4")]) fails :bad_piece(
+    1,
+    :tangled_ring(:hole(1), _),
+  )
+}
+
+test "a piece inside another is refused, even if all its vertices are on the seam" {
+  wide = piece("-180 0, 180 0, 180 30, -180 30")
+  expect join([wide, piece("1 1, 2 1, 1 2")]) fails :overlapping(_)
+  expect join([wide, piece("-180 10, 180 10, 180 20, -180 20")]) fails :overlapping(_)
+}

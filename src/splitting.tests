@@ -67,6 +67,10 @@ test "a ring with no clear inside is refused" {
     :outer, _,
   )
   expect pieces_of("170 0, 180 0, 180 50, 180 9") fails :spike_on_seam(:outer, _)
+  expect pieces_of("0 5 east; -180 20, 180 20, 180 10, 60 8, -60 8, -180 10") fails :spike_on_seam(
+    :hole(1),
+    _,
+  )
   expect pieces_of("170 0, 180 0, 180 90, 180 9") fails :tangled_ring(:outer, _)
   expect pieces_of("{world}; 0 0, 180 0, 90 9") fails :half_world(:hole(1), _)
 }
