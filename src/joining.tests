@@ -67,6 +67,13 @@ test "one piece's faulty hole can't be hidden by other rings" {
   )
 }
 
+test "a hole that starts on the seam, outside its piece, is refused" {
+  expect join([piece("0 0, 9 0, 0 9; -180 0, -170 5, -180 10")]) fails :bad_piece(
+    1,
+    :misplaced_hole(_),
+  )
+}
+
 test "a piece inside another is refused, even if all its vertices are on the seam" {
   wide = piece("-180 0, 180 0, 180 30, -180 30")
   expect join([wide, piece("1 1, 2 1, 1 2")]) fails :overlapping(_)
