@@ -42,6 +42,7 @@
 - `join` gives back the same ground, but not always the same spelling. It drops repeated vertices and
   those where a straight edge passes through the seam, writes a direction only where one is needed, and
   always names a circled pole. A band's outer ring is its southern one.
+- `join` reads a piece's rings whichever way they run.
 - `join` joins only pieces with the same `polygon` number, which is 1 if it's left out. Its messages
   count pieces within that polygon.
 - `join` refuses a fractional cut that has no other half, and pieces that don't add up to `area`, if

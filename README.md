@@ -50,19 +50,31 @@ takes about 9 seconds and 1.7 GB.
 
 ## How sure it is
 
-**Proved,** for every call that returns:
-- Unwrapping refuses a ring exactly when an edge spans half the world and has no direction. Every other
-  edge reaches its next vertex in the direction given, or else by the short way.
+**Proved,** for every call that returns. The proofs start once the JSON has been read, and stop before
+anything is written.
+- A shape is refused if an edge of any of its rings spans half the world and has no direction, and no
+  other edge gets that refusal. Each unwrapped edge reaches its next vertex in the direction given, or
+  else by the short way.
+- A polygon has a pole just if its outer ring goes round the world. That's the pole given, or else one
+  on whose side a circling hole is no larger than the ring, or else the only pole touched, or else the
+  smaller side. A tie is refused. That the pieces then lie on that side is only tested.
 - Cutting one edge gives the same latitude on both sides of the seam, exactly on that edge, and keeps
   the area under it. Mending the two parts gives that edge back.
-- The box's longitudes hold each piece's range from west to east, and no narrower ones do. Finding those
-  ranges, and the box's latitudes, is only tested.
+- Each of a shape's polygons is split. The box holds the outer ring of every piece of them all, and no
+  box that does is narrower, or stops short of it to the south or the north. That those pieces are the
+  shape's ground is only tested.
 - The test of which side of a line a point is on is exact, and can't overflow.
 
-**Checked on every split:** the pieces together have exactly the polygon's area. If they didn't, the
-program would stop and print none of them.
+**Checked on every split and join:** the pieces together have exactly the area of the whole. If they
+didn't, the program would stop and print nothing. The two measurements themselves are only tested.
 
-**Only tested:** choosing the pole, assembling cut edges into pieces, keeping each hole with its piece,
-refusing tangled shapes, joining whole polygons, the explanation, and reading and writing JSON. Besides
-examples, random polygons are compared with a plain model, and large ones are measured with Python's
-fractions.
+**Only tested:** assembling cut edges into pieces, keeping each hole with its piece, refusing shapes with
+no clear inside, joining whole polygons, the explanation, and reading and writing JSON and GeoJSON.
+- A plain model slices a polygon into cells with exact corners, or says that it has to be refused. The
+  pieces and the joined polygons have to have just those cells, and the box has to be theirs.
+- It's compared with random polygons, from world-wide ones to those a few millionths wide at the seam,
+  and with every short ring on small lattices at the seam and the poles.
+- For random shapes of several polygons, it's compared with what `split` and `join` print, and
+  `--geojson` is compared with the exact form, point by point.
+- The explanation, the messages and the pieces that `join` refuses are tested by examples alone. Large
+  shapes are measured with Python's fractions.
