@@ -53,7 +53,7 @@ takes about 9 seconds and 1.7 GB.
 **Proved,** for every call that returns. The proofs start once the JSON has been read, and stop before
 anything is written.
 - A shape is refused if an edge of any of its rings spans half the world and has no direction, and no
-  other edge gets that refusal. Each unwrapped edge reaches its next vertex in the direction given, or
+  other shape gets that refusal. Each unwrapped edge reaches its next vertex in the direction given, or
   else by the short way.
 - A polygon has a pole just if its outer ring goes round the world. That's the pole given, or else one
   on whose side a circling hole is no larger than the ring, or else the only pole touched, or else the
