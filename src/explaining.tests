@@ -59,6 +59,11 @@ test "an edge between the seam's two names is explained as dropped" {
     .ends_with("Its ends are the same place, so it is dropped.")
 }
 
+test "a wide sector's edge along the pole isn't said to be cut, since no piece is near the seam" {
+  sector = explained("-100 60, 0 60, 100 60, 100 90, -100 90")
+  expect not sector[0].contains("It is cut")
+}
+
 test "each polygon is explained under its own number, and they share one box" {
   polygons = [
     polygon("0 0, 10 0, 0 10"),
