@@ -1,10 +1,13 @@
-// Compares a polygon's split, box and join with the model's exact ground.
+// Compares a polygon's split, box and join with the model's exact ground, and its explanation with
+// its pieces.
 import ./bounds { Bounds }
 import ./cells { Cell }
+import ./explaining { explain }
 import ./grid { Polygon }
 import ./joining { join }
 import ./model
 import ./pieces { Piece }
+import ./shapes { Shape }
 import ./splitting { split }
 
 pub fn try_split(polygon: Polygon) -> List<Piece>? {
@@ -47,12 +50,37 @@ fn check_pieces(found: [Piece], ground: [Cell], slices: [Int]) {
   expect pieces.doubled_area(again) == pieces.doubled_area(found)
 }
 
+// Each cut that's explained is in the pieces, on both sides of the seam. And each point that the
+// pieces have on the seam is explained, unless it's at a pole or was a vertex already.
+fn check_explained_cuts(polygon: Polygon, found: [Piece]) {
+  sentences = explain(Shape { name: none, polygons: [polygon] }.split())
+  told = sentences.filter_map(sentence => (try sentence.cut_text("at latitude ").1).cut(' ').0)
+  on_seam = found.flat_map(piece => piece.outer).filter(point => point.is_on_seam())
+  for lat in told {
+    for lon in [-cells.seam, cells.seam] {
+      if not on_seam.any(point => point.lon == lon and "{point.lat}" == lat) {
+        panic("no piece has the explained cut at [{lon},{lat}]: {polygon}")
+      }
+    }
+  }
+
+  written = model.rings_of(polygon).flat_map(ring => ring)
+  for point in on_seam {
+    needs_no_cut = point.position() is some(place)
+      and (place.lat.abs() == cells.top or written.any(each => each.position.is_same_place(place)))
+    expect needs_no_cut or told.any(lat => lat == "{point.lat}")
+  }
+}
+
 // Compares a polygon's split with the model, and returns its pieces unless it's refused.
 pub fn checked_split(polygon: Polygon) -> List<Piece>? {
   slices = model.meridians([polygon])
   (outcome, verdict) = (try_split(polygon), model.ground(polygon, slices))
   match (outcome, verdict) {
-    (some(found), some(ground)) => check_pieces(found, ground, slices)
+    (some(found), some(ground)) => {
+      check_pieces(found, ground, slices)
+      check_explained_cuts(polygon, found)
+    }
     (some(_), none) => panic("this has no clear inside, but was drawn: {polygon}")
     // Three edges can cross at one point and leave the inside clear, which may still be refused.
     (none, some(_)) => if not model.has_crossing(polygon) { panic("this was refused: {polygon}") }
