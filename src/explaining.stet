@@ -1,6 +1,8 @@
 // Says in plain sentences what was done to a shape, and why a flat map needed it.
 import ./bounds { Bounds }
-import ./grid { Position, degree, full_turn }
+import ./grid { Pole, Position, degree, full_turn, half_turn }
+import ./pieces { Piece }
+import ./plane { Fraction, Point }
 import ./refusals { RingName }
 import ./regions { PoleReason }
 import ./rings { Edge }
@@ -22,12 +24,21 @@ fn latitude(lat: Int) -> Text { with_compass(lat, "N", "S") }
 fn distance(span: Int) -> Text { with_compass(span, " east", " west") }
 fn place(position: Position) -> Text { "{longitude(position.lon)} {latitude(position.lat)}" }
 
+// Whether the pieces reach both sides of the seam at this pole.
+fn meet_at(pole: Pole, all: [Piece]) -> Bool {
+  [-half_turn, half_turn].all(lon => {
+    all.any(piece => piece.outer.has(Point.at(Position { lon, lat: pole.lat })))
+  })
+}
+
 // Returns none for an edge that a flat map draws correctly as it's written.
-fn about_edge(edge: Edge, ring: RingName) -> Text? {
+fn about_edge(edge: Edge, ring: RingName, uncut_poles: [Pole]) -> Text? {
   drawn = edge.to.lon - edge.from.lon
   if drawn == edge.span { return none }
 
   remedy: Text = match seam.cut(edge) {
+    [first, _] if uncut_poles.any(pole => first.to.lat == Fraction.whole(pole.lat)) =>
+      "It runs along the pole, and is dropped where it has no area beside it."
     [first, _] => "It is cut at the seam, at latitude {first.to.lat} (in millionths) on both sides."
     [] => "Its ends are the same place, so it is dropped."
     else => "It only touches the seam, so it needs no cut."
@@ -45,10 +56,11 @@ table why(reason: PoleReason) -> Str {
 }
 
 fn about_polygon(polygon: Split) -> List<Text> {
+  uncut_poles = Pole.all.filter(pole => not meet_at(pole, polygon.pieces))
   var sentences = List<Text>()
   for index, ring in polygon.region.rings {
     name = RingName.at(index)
-    sentences.append(ring.edges.filter_map(edge => about_edge(edge, name)))
+    sentences.append(ring.edges.filter_map(edge => about_edge(edge, name, uncut_poles)))
     if ring.turns() != 0 and name is :hole(_) {
       sentences.push("{name} goes round the world, which leaves a band.")
     }

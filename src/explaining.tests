@@ -62,6 +62,12 @@ test "an edge between the seam's two names is explained as dropped" {
 test "a wide sector's edge along the pole isn't said to be cut, since no piece is near the seam" {
   sector = explained("-100 60, 0 60, 100 60, 100 90, -100 90")
   expect not sector[0].contains("It is cut")
+  expect sector[0].ends_with("along the pole, and is dropped where it has no area beside it.")
+}
+
+test "an edge along the pole is said to be cut if it has area on both sides of the seam" {
+  expect explained("160 -90, -160 -90, 170 -60")[0]
+    .ends_with("It is cut at the seam, at latitude -90000000 (in millionths) on both sides.")
 }
 
 test "each polygon is explained under its own number, and they share one box" {
