@@ -36,6 +36,17 @@ test "explain prints only the explanation" with scenarios {
   })
 }
 
+test "a name can't send commands to the terminal, or reverse its text, through explain"
+    with scenarios {
+  name = `Île` + each(`\u009b2J`, `\u202e`, `\u2028`, `\u007f`, `\u001b[2J`, `\r`)
+  input = `{"shapes":[{"name":"` + name + `","polygons":[{"outer":[[0,0],[1,0],[0,1]]}]}]}`
+  with_tool(() => {
+    heading = run_command("explain", input: input).stdout.lines()[0]
+    expect heading.starts_with(`shape 1 ("Île`) and heading.ends_with(`")`)
+    expect not heading.char_list().any(char => char.is_unsafe_to_print())
+  })
+}
+
 test "--geojson prints closed rings in degrees" with scenarios {
   with_tool(() => {
     collection = json.parse(run_command("split --geojson in").stdout)
