@@ -49,3 +49,4 @@
   that's given. It ignores `bbox` and `explanation`.
 - An unknown field is refused. The first refusal ends the run, and nothing is printed for other shapes.
 - Messages count shapes, polygons and holes from 1. A JSON path, such as `shapes[0]`, counts from 0.
+- `explain` shows no control character or direction mark from a name. The JSON forms keep them.

@@ -1,4 +1,5 @@
 // Each command, from the bytes that it reads to the text that it prints.
+import printf
 import ./explaining
 import ./geojson
 import ./reading
@@ -23,7 +24,7 @@ pub fn split_to_geojson(input: [u8]) -> Text { geojson.feature_collection(split_
 pub fn explain(input: [u8]) -> Text {
   var text = ""
   for index, shape in split_all(input) {
-    text.add("{shapes.label(index, shape.name)}\n")
+    text.add("{printf.replace_control_chars(shapes.label(index, shape.name))}\n")
     for sentence in explaining.explain(shape) { text.add("  {sentence}\n") }
   }
 
