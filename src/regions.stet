@@ -14,6 +14,9 @@ pub data Region { rings: List<Ring>, cap: Cap? }
 
 fn unwrap(vertices: [Vertex], name: RingName) -> Ring {
   claim fails == rings.has_ambiguous_edge(vertices)
+  claim if succeeds {
+    result == rings.unwrap(rings.without_closing_vertex(vertices))
+  }
 
   rings.unwrap(rings.without_closing_vertex(vertices)) catch edge {
     fail Refusal.half_world(name, edge)

@@ -45,6 +45,14 @@ pub fn Edge.vertex(self) -> Vertex {
 // A ring may repeat its first vertex at its end. A direction that was copied with that vertex isn't
 // a trip round the world, even if the seam goes by its other name there.
 pub fn without_closing_vertex(vertices: [Vertex]) -> [Vertex] {
+  // No corner of the ring is lost: only a last vertex that's in the first one's place can go.
+  claim result == vertices
+    or (vertices is [start, .., end]
+      and result == vertices[..vertices.size - 1]
+      and end.position.lat == start.position.lat
+      and (end.position.lon - start.position.lon) % 360_000_000 == 0
+      and end.direction == start.direction)
+
   [first, .., last] = vertices else return vertices
   repeats_direction = first.direction is not none and first.direction == last.direction
   is_closed = first == last or (repeats_direction and first.position.is_same_place(last.position))
