@@ -8,6 +8,21 @@
   refused.
 - **Is a shape always an area?** The spec speaks only of rings and holes, so lines and lone points
   aren't read. A shape may have several polygons, which share one box.
+- **Should an edge from -180° to 180° need a direction?** Without one it has no width, which suits a
+  cap. But a flat map's band with one such side is then drawn as a cap, if it tapers to a point at
+  either end. One is `[-180,20] [180,20] [180,10] [60,5] [-60,5]`, in degrees. Requiring a direction
+  would refuse the caps too.
+- **Is a closing vertex with the first one's direction just a copy?** It's taken as one, and dropped. If
+  it was meant to go right round, as in `[0,10,"east"] [20,40] [-100,40] [100,20] [0,10,"east"]`, a cap
+  is drawn in place of a band. Refusing it would refuse rings that were closed by copying.
+- **Should a shape's polygons be allowed to overlap?** They aren't compared with each other, so ground
+  that they share counts twice in the area, with no warning. It could be refused, or counted once.
+- **Does a slit cap circle its pole?** Not if its ring comes all the way back along the pole. It's drawn
+  correctly, but is explained as circling no pole. Like a mask of the world, it can't have a `pole`, or
+  a hole that goes round, such as Antarctica in an ocean. Both could be taken as caps.
+- **Should `--geojson` keep a sliver that rounding flattens?** A piece that's thinner than the 12th
+  decimal place is printed as a ring with no area, which a strict reader may refuse. It could be left
+  out.
 
 ## Rules that must always hold
 1. My pieces cover just what my shape covered, and their grid area is exactly its area.
@@ -24,8 +39,9 @@
 - Three or more edges can cross at one point so that inside and outside alternate round it. That's
   refused too, except that it can pass for touching if the point is a vertex or a whole cut.
 - Shapes that were already cut for a flat map are accepted: a cap that's slit along the seam to its
-  pole, a band that meets itself along the seam, and a mask of the whole world. A hole may cross or
-  share the outer ring's edges along the seam or a pole, and becomes a notch there.
+  pole, a band that meets itself along the seam, and a mask of the whole world. An edge of theirs
+  that crosses the whole map still needs a direction, unless it's along a cap's own pole.
+- A hole may cross or share the outer ring's edges along the seam or a pole, and becomes a notch there.
 - A ring may run along itself only as a slit through its own inside, on the seam or a pole.
 - A ring that goes along the seam and straight back, other than at a pole, is refused. It's usually a
   band whose long edge lacks a direction.
@@ -34,7 +50,6 @@
 - A hole that crosses the seam becomes a notch in the pieces on each side.
 - Parts of a polygon that meet only at points are separate pieces, and join into separate polygons. An
   edge that another ring touches in its middle gains a vertex there.
-- A shape's polygons aren't compared with each other. Where they overlap, the area counts twice.
 - Of two boxes that are as narrow, the one with the least `west` is printed, so it crosses the seam only
   if that makes it narrower.
 - Printed rings have their area on the left, so outer rings run counterclockwise and holes clockwise.
@@ -46,7 +61,8 @@
 - `join` joins only pieces with the same `polygon` number, which is 1 if it's left out. Its messages
   count pieces within that polygon.
 - `join` refuses a fractional cut that has no other half, and pieces that don't add up to `area`, if
-  that's given. It ignores `bbox` and `explanation`.
-- An unknown field is refused. The first refusal ends the run, and nothing is printed for other shapes.
+  that's given, which has to be spelled as `split` prints it. It ignores `bbox` and `explanation`.
+- An unknown or repeated field is refused, and so is input of 1 GiB or more, even if `split` printed it.
+- The first refusal ends the run, and nothing is printed for other shapes.
 - Messages count shapes, polygons and holes from 1. A JSON path, such as `shapes[0]`, counts from 0.
 - `explain` shows no control character or direction mark from a name. The JSON forms keep them.

@@ -54,7 +54,7 @@ takes about 9 seconds and 1.7 GB.
 anything is written.
 - A shape is refused if an edge of any of its rings spans half the world and has no direction, and no
   other shape gets that refusal. Each unwrapped edge reaches its next vertex in the direction given, or
-  else by the short way.
+  else by the short way. No vertex is left out, except a last one that repeats the first.
 - A polygon has a pole just if its outer ring goes round the world. That's the pole given, or else one
   on whose side a circling hole is no larger than the ring, or else the only pole touched, or else the
   smaller side. A tie is refused. That the pieces then lie on that side is only tested.
@@ -76,5 +76,6 @@ no clear inside, joining whole polygons, the explanation, and reading and writin
   and with every short ring on small lattices at the seam and the poles.
 - For random shapes of several polygons, it's compared with what `split` and `join` print, and
   `--geojson` is compared with the exact form, point by point.
-- The explanation, the messages and the pieces that `join` refuses are tested by examples alone. Large
-  shapes are measured with Python's fractions.
+- For those random polygons and short rings, the cuts that are explained are compared with the pieces.
+- The rest of the explanation, the messages and the pieces that `join` refuses are tested by examples
+  alone. Large shapes are measured with Python's fractions.
