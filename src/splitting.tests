@@ -156,3 +156,22 @@ test "a band whose straight side has no direction isn't taken for a cap" {
   expect pieces_of("-180 20 east, 180 20, 180 10, 60 5, -60 5, -180 10")
     == [piece("-180 10, -60 5, 60 5, 180 10, 180 20, -180 20")]
 }
+
+const tapered_band: Str = "-180 20, 180 20, 180 10, 60 5, -60 5"
+
+test "a band that tapers isn't taken for a cap" { expect pieces_of(tapered_band) fails _ }
+
+test "a direction makes it a band, and a pole makes it a cap" {
+  expect pieces.doubled_area(pieces_of("-180 20 east, 180 20, 180 10, 60 5, -60 5"))
+    == doubled(4200)
+  expect pieces.doubled_area(around(:north, tapered_band)) == doubled(29_400)
+}
+
+test "a cap from -180 to 180 that has no second reading is drawn" {
+  cases: List<(Str, Int)> = [
+    ("-180 66, -60 66, 60 66, 180 66", 8640),
+    ("-180 70, -60 65, 60 76, 180 70", 7080),
+    ("-180 -70, -60 -65, 60 -75, 180 -70, 180 -90, -180 -90", 7200),
+  ]
+  for (text, area) in cases { expect pieces.doubled_area(pieces_of(text)) == doubled(area) }
+}
