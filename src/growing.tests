@@ -59,6 +59,36 @@ fn Grower.circle(edit self) -> List<Vertex> {
   vertices
 }
 
+// A way from -180 to 180, which is a pole, a straight edge or a coast.
+fn Grower.way_across(edit self, pole: Pole) -> List<Position> {
+  var lons = List.filled_by(@rng.below(3) * 3, _ => @offset(half_turn)) + [-half_turn, half_turn]
+  lons.sort()
+  lons.dedup()
+  if @rng.chance(0.5) { return lons.map(lon => Position { lon, lat: pole.lat }) }
+
+  center = @vertex_near(@canvas.home, @canvas.reach).position
+  lons.map(lon => Position { lon, lat: @vertex_near(center, @canvas.reach / 6).position.lat })
+}
+
+// A band, a slit cap or a mask as a flat map writes it, which may taper at either end. It starts
+// anywhere and runs either way, and only some of its longest edges have directions.
+pub fn Grower.flat_map_ring(edit self) -> List<Vertex> {
+  (south, north) = (@way_across(:south), @way_across(:north).reversed())
+  var corners = south[@rng.below(4) / 3..] + north[@rng.below(4) / 3..]
+  if @rng.chance(0.5) { corners.reverse() }
+
+  start = @rng.below(corners.size)
+  ring = List.filled_by(corners.size, i => {
+    position = corners[(start + i) % corners.size]
+    span = corners[(start + i + 1) % corners.size].lon - position.lon
+    is_directed = if span.abs() == full_turn { @rng.chance(0.5) } else { span.abs() >= half_turn }
+    way: Direction = if span > 0 { :east } else { :west }
+    Vertex { position, direction: if is_directed { way } else { none } }
+  })
+
+  if @rng.chance(0.3) { ring + [ring[0]] } else { ring }
+}
+
 pub fn Grower.edited(edit self, take polygon: Polygon) -> Polygon {
   is_first = polygon.outer.is_empty()
   match @rng.below(10) {

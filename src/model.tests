@@ -1,19 +1,18 @@
 // A slow, plain reading of the spec, which calls none of the program's geometry.
 import ./cells { Cell, Line, Pass, Ratio, Strip, seam, top, with_copies, world }
-import ./grid { Pole, Polygon, Vertex }
+import ./grid { Pole, Polygon, Position, Vertex }
 import ./pieces { Piece }
 import ./plane { Point }
 
-fn lines(ring: [Vertex]) -> List<Line> {
-  starts = ring.map(
-    vertex => (vertex.position.lon.floor_mod(world), vertex.position.lat, vertex.direction)
-  )
-  size = if ring.size > 1 and starts[0] == starts[ring.size - 1] {
-    ring.size - 1
-  } else {
-    ring.size
-  }
+fn is_copy(first: Vertex, last: Vertex) -> Bool {
+  // Without a direction, the seam's other name is the start of a bare edge.
+  other_name = Vertex { ..last, position: Position { ..last.position, lon: -last.position.lon } }
+  first == last
+    or (first == other_name and last.position.lon.abs() == seam and last.direction is not none)
+}
 
+fn lines(ring: [Vertex]) -> List<Line> {
+  size = if ring is [first, .., last] and is_copy(first, last) { ring.size - 1 } else { ring.size }
   List.filled_by(size, i => {
     (from, to) = (ring[i].position, ring[(i + 1) % size].position)
     ends = List
@@ -26,6 +25,16 @@ fn lines(ring: [Vertex]) -> List<Line> {
 
     nearest = ends.min_by(x => (x - from.lon).abs()) else panic("an edge has an end")
     Line { x1: from.lon, y1: from.lat, x2: nearest, y2: to.lat }
+  })
+}
+
+// The same, but with every bare edge going right across the map.
+fn lines_across(ring: [Vertex]) -> List<Line> {
+  all = lines(ring)
+  List.filled_by(all.size, i => {
+    end = all[(i + 1) % all.size].x1
+    is_bare = ring[i].direction is none and (end - all[i].x1).abs() == world
+    if is_bare { Line { ..all[i], x2: end } } else { all[i] }
   })
 }
 
@@ -181,6 +190,15 @@ fn likely_pole(ring: [Line]) -> Pole? {
   }
 }
 
+// Whether a ring round this pole could as well be other ground, which doesn't go round.
+fn has_second_reading(ring: [Vertex], pole: Pole, slices: [Int]) -> Bool {
+  across = lines_across(ring)
+  turns(across) == 0
+    and not has_spike(across)
+    and enclosed([across], none, slices) is some(other)
+    and enclosed([lines(ring)], pole, slices) != other
+}
+
 // The ground that a polygon covers, or none if it has to be refused.
 pub fn ground(polygon: Polygon, slices: [Int]) -> List<Cell>? {
   rings = rings_of(polygon).map(ring => lines(ring))
@@ -193,12 +211,14 @@ pub fn ground(polygon: Polygon, slices: [Int]) -> List<Cell>? {
 
   if polygon.pole is some(pole) { return enclosed(rings, pole, slices) }
 
-  // A hole that goes round too fits on just one side.
-  if rings[1..].any(hole => turns(hole) != 0) {
-    return enclosed(rings, :north, slices) else enclosed(rings, :south, slices)
+  pole = try if rings[1..].any(hole => turns(hole) != 0) {
+    // A hole that goes round too fits on just one side.
+    Pole.all.first_where(side => enclosed(rings, side, slices) is not none)
+  } else {
+    likely_pole(rings[0])
   }
 
-  enclosed(rings, try likely_pole(rings[0]), slices)
+  if has_second_reading(polygon.outer, pole, slices) { none } else { enclosed(rings, pole, slices) }
 }
 
 // The same for a piece. It's none if a hole is outside the piece.

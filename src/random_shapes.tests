@@ -64,3 +64,10 @@ test "shapes a few millionths wide at the seam are split as the model says" (see
   home = Position { lon: half_turn, lat: each(0, quarter_turn, 5 - quarter_turn) }
   grow(seed, Canvas { home, reach: each(4, 12) }, (_, _) => {})
 }
+
+test "the bands, slit caps and masks that flat maps write are judged as the model says" (
+  seed: u64,
+) {
+  var grower = Grower { rng: random.new(seed), canvas: Canvas { step: each(1, 15 * degree) } }
+  for _ in 0..20 { _ = checked_split(Polygon { outer: grower.flat_map_ring() }) }
+}

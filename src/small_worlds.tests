@@ -33,6 +33,14 @@ test "every quadrilateral between the poles is judged as the model says" {
   check_all(all_rings(points, 4).map(outer => Polygon { outer, pole }))
 }
 
+test "every quadrilateral with a bare edge is judged as the model says" {
+  lats = in_degrees([-90, 10, 30, 90])
+  lon = each(-180, 180) * degree
+  bare_edges = lattice([lon], lats).flat_map(from => lattice([-lon], lats).map(to => [from, to]))
+  rests = all_rings(lattice(in_degrees([-180, -60, 60, 180]), lats), 2)
+  check_all(bare_edges.flat_map(edge => rests.map(rest => Polygon { outer: rest + edge })))
+}
+
 test "every triangle with directions is judged as the model says" {
   points = [none, Direction.east, Direction.west].flat_map(direction => {
     lattice(in_degrees([-180, 0, 180]), in_degrees([10, 90]), direction)
