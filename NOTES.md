@@ -8,10 +8,6 @@
   refused.
 - **Is a shape always an area?** The spec speaks only of rings and holes, so lines and lone points
   aren't read. A shape may have several polygons, which share one box.
-- **Should an edge from -180° to 180° need a direction?** Without one it has no width, which suits a
-  cap. But a flat map's band with one such side is then drawn as a cap, if it tapers to a point at
-  either end. One is `[-180,20] [180,20] [180,10] [60,5] [-60,5]`, in degrees. Requiring a direction
-  would refuse the caps too.
 - **Is a closing vertex with the first one's direction just a copy?** It's taken as one, and dropped. If
   it was meant to go right round, as in `[0,10,"east"] [20,40] [-100,40] [100,20] [0,10,"east"]`, a cap
   is drawn in place of a band. Refusing it would refuse rings that were closed by copying.
@@ -32,6 +28,8 @@
 5. The box holds my whole shape, and no narrower box does.
 6. Joining the pieces gives me my shape back.
 7. A shape with no clear inside is refused, and never drawn as a guess.
+8. If a bare edge lets my outer ring be read as a cap or as other ground, it's refused until I say
+   which.
 
 ## Other rules
 - Rings may touch themselves and each other at points. They may not cross, share an edge or enclose
@@ -45,6 +43,10 @@
 - A ring may run along itself only as a slit through its own inside, on the seam or a pole.
 - A ring that goes along the seam and straight back, other than at a pole, is refused. It's usually a
   band whose long edge lacks a direction.
+- A polygon with no `pole` is refused if its outer ring goes round the world, has a bare edge that
+  doesn't lie along the pole that it would enclose, and would also be accepted, alone, as a ring that
+  doesn't go round, if every bare edge went right across the map. The message names the first such
+  edge, and takes the place of one about equal halves, no area, a crossing or a misplaced hole.
 - `pole` on a ring that doesn't go round the world is refused, as is a hole that goes round when its
   outer ring doesn't.
 - A hole that crosses the seam becomes a notch in the pieces on each side.

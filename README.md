@@ -26,7 +26,10 @@ line or a file that can't be read, and 3 if output was lost.
 - An edge is straight on the grid, and goes the short way round. To choose its way, add `"east"` or
   `"west"` to the vertex that it leaves, as in `[0,0,"east"]`. An edge of exactly 180° needs that. An
   edge with a direction that ends on its own meridian goes right round, so `[[0,66000000,"east"]]` is a
-  whole parallel. Without one, an edge from -180° to 180° has no width.
+  whole parallel.
+- An edge from -180° to 180°, or back, with no direction is *bare*. If the outer ring then goes round the
+  world, but could as well be a band or other ground, it's refused until you give that edge a direction
+  or the polygon a `pole`. A bare edge that isn't refused has no width.
 - A polygon may have `"holes"`, a list of rings.
 - A ring that goes round the world usually encloses its smaller side. To choose, give its polygon
   `"pole": "north"` or `"south"`. A hole that goes round too leaves a band.

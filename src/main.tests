@@ -75,6 +75,22 @@ test "a half-world edge is refused until its direction is given" with scenarios 
   })
 }
 
+test "a bare edge's refusal names it, and offers a direction or a pole" with scenarios {
+  with_tool(() => {
+    expect refusal(
+      "split",
+      one_polygon(`"outer":[[-180000000,20],[180000000,20],[60000000,5],[-60000000,5]]`),
+    )
+      == "shape 1: polygon 1: the edge [-180000000,20] to [180000000,20] of the outer ring can be read "
+        + "two ways; if it goes right across the map, give its direction, as in "
+        + `[-180000000,20,"east"], and if the ring is a cap, give "pole":"north" or "pole":"south"`
+    expect refusal(
+      "split",
+      one_polygon(`"outer":[[-180000000,20],[-60000000,5],[60000000,5],[180000000,20]]`),
+    ).contains(`as in [180000000,20,"west"]`)
+  })
+}
+
 test "each refusal names the ring at fault, and says why" with scenarios {
   square = `"outer":[[0,0],[9,0],[9,9],[0,9]]`
   cases: List<(Text, Str)> = [

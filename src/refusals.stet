@@ -1,7 +1,7 @@
 // The reasons why a polygon can't be split, or pieces can't be joined, in the user's words.
 import ./grid { Position }
 import ./plane { Point }
-import ./rings { AmbiguousEdge }
+import ./rings { AmbiguousEdge, Edge }
 import ./sweep { Tangle }
 
 pub type RingName = outer | hole(number: Int)
@@ -24,6 +24,7 @@ pub type Refusal =
   | half_world(RingName, AmbiguousEdge)
   | too_many_turns(RingName, Int)
   | spike_on_seam(RingName, Position)
+  | bare_edge(Edge)
   | even_halves
   | pole_not_circled
   | only_hole_circles(RingName)
@@ -51,6 +52,13 @@ pub Refusal is Shown {
         "{ring} goes round the world {turns} times, so it crosses itself"
       :spike_on_seam(ring, tip) => "{ring} doubles back along the seam at {tip}; "
         + "if the edge from there is meant to go right round the world, it needs a direction"
+      :bare_edge(edge) => {
+        way = if edge.from.lon < edge.to.lon { "east" } else { "west" }
+        "the edge {edge.from} to {edge.to} of the outer ring can be read two ways; "
+          + "if it goes right across the map, give its direction, "
+          + "as in [{edge.from.lon},{edge.from.lat},\"{way}\"], "
+          + `and if the ring is a cap, give "pole":"north" or "pole":"south"`
+      }
       :even_halves => "the outer ring divides the world into equal halves; "
         + `say which is inside, with "pole":"north" or "pole":"south"`
       :pole_not_circled => "a pole is given, but the outer ring doesn't go round the world"

@@ -12,7 +12,7 @@ pub data Cap { pole: Pole, reason: PoleReason }
 // round the world encloses the cap's pole.
 pub data Region { rings: List<Ring>, cap: Cap? }
 
-fn unwrap(vertices: [Vertex], name: RingName) -> Ring {
+pub fn unwrap(vertices: [Vertex], name: RingName) -> Ring {
   claim fails == rings.has_ambiguous_edge(vertices)
   claim if succeeds {
     result == rings.unwrap(rings.without_closing_vertex(vertices))

@@ -42,6 +42,19 @@ pub fn Edge.vertex(self) -> Vertex {
   Vertex { position: @from, direction: if @span > 0 { :east } else { :west } }
 }
 
+// It goes from -180 to 180, or back, with no direction, and so has no width.
+pub fn Edge.is_bare(self) -> Bool {
+  claim every direction: Direction? {
+    if span_between(@from.lon, @to.lon, direction) == @span {
+      result == (direction is none and @from.lon.abs() == 180_000_000 and @to.lon == -@from.lon)
+    }
+  }
+
+  @span == 0 and @from.lon != @to.lon
+}
+
+pub fn Edge.lies_along(self, pole: Pole) -> Bool { @from.lat == pole.lat and @to.lat == pole.lat }
+
 // A ring may repeat its first vertex at its end. A direction that was copied with that vertex isn't
 // a trip round the world, even if the seam goes by its other name there.
 pub fn without_closing_vertex(vertices: [Vertex]) -> [Vertex] {
@@ -108,6 +121,15 @@ pub fn unwrap(vertices: [Vertex]) -> Ring {
 pub fn Ring.reversed(self) -> Ring {
   Ring {
     edges: @edges.reversed().map(edge => Edge { from: edge.to, to: edge.from, span: -edge.span }),
+  }
+}
+
+// The ring's other reading, in which every bare edge goes right across the map.
+pub fn Ring.with_bare_edges_across(self) -> Ring {
+  Ring {
+    edges: @edges.map(edge => {
+      if edge.is_bare() { Edge { ..edge, span: edge.to.lon - edge.from.lon } } else { edge }
+    }),
   }
 }
 

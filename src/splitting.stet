@@ -45,16 +45,56 @@ fn faces_of(region: Region) -> List<List<Segment>> {
   }
 }
 
+// Whether the ring would be accepted alone, as one that doesn't go round the world.
+fn encloses_ground_without_circling(take ring: Ring) -> Bool {
+  if ring.turns() != 0 or ring.spike_on_seam() is not none { return false }
+  _ = faces_of(Region { rings: [ring], cap: none }) catch _ { return false }
+  true
+}
+
+// Refuses a ring that goes round the world, if its bare edges let it be other ground too. One that
+// lies along the pole inside bounds the same ground either way.
+fn refuse_second_reading(outer: Ring, inside: Pole?) {
+  bare = outer.edges.first_where(edge => {
+    edge.is_bare() and not (inside is some(pole) and edge.lies_along(pole))
+  }) else return
+
+  if encloses_ground_without_circling(outer.with_bare_edges_across()) {
+    fail Refusal.bare_edge(bare)
+  }
+}
+
+spec fn has_second_reading(region: Region) -> Bool {
+  region.cap is some(cap)
+    and region.rings is [outer, ..]
+    and (any edge in outer.edges { edge.is_bare() and not edge.lies_along(cap.pole) })
+    and encloses_ground_without_circling(outer.with_bare_edges_across())
+}
+
 pub fn split(polygon: Polygon) -> Split {
   claim (fails Refusal.half_world(_, _)) == regions.has_ambiguous_edge(polygon)
   claim if succeeds { result.region == Region(polygon) }
+  claim if succeeds and polygon.pole is none { not has_second_reading(result.region) }
+  claim if fails Refusal.bare_edge(_) { polygon.pole is none }
 
   // This holds because it's checked on every call.
   claim if succeeds {
     pieces.doubled_area(result.pieces) == result.region.doubled_area()
   }
 
-  region = Region(polygon)
+  region = Region(polygon) catch refusal {
+    // That message offers only a pole, which would turn a band into a cap.
+    if refusal is :even_halves {
+      refuse_second_reading(regions.unwrap(polygon.outer, :outer), none)
+    }
+
+    fail refusal
+  }
+
+  if polygon.pole is none and region.cap is some(cap) {
+    refuse_second_reading(region.rings[0], cap.pole)
+  }
+
   var found = faces_of(region).map(face => Piece.of_face(face))
   if found.is_empty() { fail Refusal.only_holes }
   found.sort_with((a, b) => a.outer[0].is_before(b.outer[0]))

@@ -159,7 +159,9 @@ test "a band whose straight side has no direction isn't taken for a cap" {
 
 const tapered_band: Str = "-180 20, 180 20, 180 10, 60 5, -60 5"
 
-test "a band that tapers isn't taken for a cap" { expect pieces_of(tapered_band) fails _ }
+test "a band that tapers isn't taken for a cap" {
+  expect pieces_of(tapered_band) fails :bare_edge(_)
+}
 
 test "a direction makes it a band, and a pole makes it a cap" {
   expect pieces.doubled_area(pieces_of("-180 20 east, 180 20, 180 10, 60 5, -60 5"))
@@ -174,4 +176,13 @@ test "a cap from -180 to 180 that has no second reading is drawn" {
     ("-180 -70, -60 -65, 60 -75, 180 -70, 180 -90, -180 -90", 7200),
   ]
   for (text, area) in cases { expect pieces.doubled_area(pieces_of(text)) == doubled(area) }
+}
+
+test "a bare edge is blamed before whatever is wrong with the cap that it would make" {
+  text: Str = each(
+    "-180 10, 180 10, 60 -5, -60 -5",                // The cap would be half the world.
+    "-180 -90 east, 180 -90, 180 90, -180 90",       // It would have no area.
+    "-180 5, 180 5, 60 20, -60 20; 0 9, 5 15, 9 9",  // The hole would be outside it.
+  )
+  expect pieces_of(text) fails :bare_edge(_)
 }
