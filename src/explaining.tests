@@ -1,4 +1,4 @@
-import ./sketch { polygon }
+import ./sketch { polygon, slit_antarctica, world }
 
 fn explained(text: Str) -> List<Text> {
   explain(shapes.Shape { name: none, polygons: [polygon(text)] }.split())
@@ -81,4 +81,17 @@ test "each polygon is explained under its own number, and they share one box" {
     "The narrowest box is 190° wide, from 0° east across the seam to 170°W, and from 0° to 30°N.",
     "The grid area is exactly 648000000000000 square millionths of a degree, before and after splitting.",
   ]
+}
+
+test "a slit cap and a mask are said to have their poles inside" {
+  expect explained(slit_antarctica) == [
+    "Polygon 1: the outer ring runs all along the south pole, which is inside.",
+    "Polygon 1: it is drawn as 1 piece, with 0 holes.",
+    "The narrowest box goes right round the world, from 90°S to 65°S.",
+    "The grid area is exactly 7200000000000000 square millionths of a degree, before and after splitting.",
+  ]
+  expect explained("-180 60 east, 180 60, 180 90 west, -180 90")[0]
+    == "Polygon 1: the outer ring runs all along the north pole, which is inside."
+  expect explained(world)[0]
+    == "Polygon 1: the outer ring runs all along both poles, which are inside."
 }

@@ -3,6 +3,12 @@ import ./grid { Direction, Polygon, Position, Vertex, degree }
 import ./pieces { Piece }
 import ./plane { Point, Segment }
 
+// Its ring comes all the way back along the pole, so it doesn't go round the world.
+pub const slit_antarctica: Str =
+  "-180 -70, -60 -65, 60 -75, 180 -70, 180 -90, 60 -90, -60 -90, -180 -90"
+
+pub const world: Str = "-180 -90 east, 180 -90, 180 90 west, -180 90"
+
 pub fn at(lon: Int, lat: Int) -> Position { Position { lon: lon * degree, lat: lat * degree } }
 
 // Reads vertices such as "0 0 east, 180 0, 90 45".

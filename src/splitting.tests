@@ -1,9 +1,8 @@
-import ./sketch { doubled, piece, polygon }
+import ./sketch { doubled, piece, polygon, slit_antarctica, world }
 
 const pacific: Str = "160 -20, -160 -20, -160 20, 160 20"
 const left_half: Str = "-180 -20, -160 -20, -160 20, -180 20"
 const right_half: Str = "160 -20, 180 -20, 180 20, 160 20"
-const world: Str = "-180 -90 east, 180 -90, 180 90 west, -180 90"
 
 fn pieces_of(text: Str) -> List<Piece> { split(polygon(text)).pieces }
 
@@ -185,4 +184,11 @@ test "a bare edge is blamed before whatever is wrong with the cap that it would 
     "-180 5, 180 5, 60 20, -60 20; 0 9, 5 15, 9 9",  // The hole would be outside it.
   )
   expect pieces_of(text) fails :bare_edge(_)
+}
+
+test "a pole may be named just if the ring holds it, and changes nothing" {
+  expect around(:south, slit_antarctica) == pieces_of(slit_antarctica)
+  for pole in Pole.all { expect around(pole, world) == pieces_of(world) }
+  expect around(:north, slit_antarctica) fails :pole_not_circled
+  expect around(:south, "-180 -70 east, 179 -70, 179 -90 west, -180 -90") fails :pole_not_circled
 }
