@@ -3,7 +3,7 @@
 import ./bounds { Bounds }
 import ./cells { Cell }
 import ./explaining { explain }
-import ./grid { Polygon }
+import ./grid { Pole, Polygon }
 import ./joining { join }
 import ./model
 import ./pieces { Piece }
@@ -52,8 +52,7 @@ fn check_pieces(found: [Piece], ground: [Cell], slices: [Int]) {
 
 // Each cut that's explained is in the pieces, on both sides of the seam. And each point that the
 // pieces have on the seam is explained, unless it's at a pole or was a vertex already.
-fn check_explained_cuts(polygon: Polygon, found: [Piece]) {
-  sentences = explain(Shape { name: none, polygons: [polygon] }.split())
+fn check_explained_cuts(polygon: Polygon, found: [Piece], sentences: [Text]) {
   told = sentences.filter_map(sentence => (try sentence.cut_text("at latitude ").1).cut(' ').0)
   on_seam = found.flat_map(piece => piece.outer).filter(point => point.is_on_seam())
   for lat in told {
@@ -72,6 +71,13 @@ fn check_explained_cuts(polygon: Polygon, found: [Piece]) {
   }
 }
 
+// The poles that a sentence names after this phrase.
+fn poles_told(sentences: [Text], phrase: Str) -> List<Pole> {
+  Pole.all.filter(pole => sentences.any(sentence => {
+    sentence.contains("{phrase} the {pole.name} pole") or sentence.contains("{phrase} both poles")
+  }))
+}
+
 // Compares a polygon's split with the model, and returns its pieces unless it's refused.
 pub fn checked_split(polygon: Polygon) -> List<Piece>? {
   slices = model.meridians([polygon])
@@ -79,7 +85,9 @@ pub fn checked_split(polygon: Polygon) -> List<Piece>? {
   match (outcome, verdict) {
     (some(found), some(ground)) => {
       check_pieces(found, ground, slices)
-      check_explained_cuts(polygon, found)
+      sentences = explain(Shape { name: none, polygons: [polygon] }.split())
+      check_explained_cuts(polygon, found, sentences)
+      expect poles_told(sentences, "runs all along") == model.held_poles(polygon.outer, slices)
     }
     (some(_), none) => panic("this has no clear inside, but was drawn: {polygon}")
     // Three edges can cross at one point and leave the inside clear, which may still be refused.

@@ -199,6 +199,16 @@ fn has_second_reading(ring: [Vertex], pole: Pole, slices: [Int]) -> Bool {
     and enclosed([lines(ring)], pole, slices) != other
 }
 
+// The poles whose whole length the inside of a ring borders, if it doesn't go round the world.
+pub fn held_poles(ring: [Vertex], slices: [Int]) -> List<Pole> {
+  if turns(lines(ring)) != 0 { return [] }
+  inside = enclosed([lines(ring)], none, slices) else return []
+  Pole.all.filter(pole => {
+    beside = inside.filter(cell => [cell.floor, cell.ceiling].has(cells.parallel(pole.lat)))
+    beside.sum(cell => cell.east - cell.west) == world
+  })
+}
+
 // The ground that a polygon covers, or none if it has to be refused.
 pub fn ground(polygon: Polygon, slices: [Int]) -> List<Cell>? {
   rings = rings_of(polygon).map(ring => lines(ring))
@@ -206,7 +216,11 @@ pub fn ground(polygon: Polygon, slices: [Int]) -> List<Cell>? {
   if rings.any(ring => turns(ring).abs() > most_turns or has_spike(ring)) { return none }
   if rings_of(polygon).any(ring => has_ambiguous_edge(ring)) { return none }
   if turns(rings[0]) == 0 {
-    return if polygon.pole is none { enclosed(rings, none, slices) } else { none }
+    if polygon.pole is some(pole) and not held_poles(polygon.outer, slices).has(pole) {
+      return none
+    }
+
+    return enclosed(rings, none, slices)
   }
 
   if polygon.pole is some(pole) { return enclosed(rings, pole, slices) }

@@ -1,7 +1,7 @@
 // Compares each polygon that's grown, and each edit that's tried on it, with the model.
 import random
 import ./comparing { checked_split, try_split }
-import ./grid { Polygon, Position, Vertex, degree, half_turn, quarter_turn }
+import ./grid { Pole, Polygon, Position, Vertex, degree, half_turn, quarter_turn }
 import ./growing { Canvas, Grower, on_map }
 import ./joining { join }
 import ./pieces { Piece }
@@ -69,5 +69,8 @@ test "the bands, slit caps and masks that flat maps write are judged as the mode
   seed: u64,
 ) {
   var grower = Grower { rng: random.new(seed), canvas: Canvas { step: each(1, 15 * degree) } }
-  for _ in 0..20 { _ = checked_split(Polygon { outer: grower.flat_map_ring() }) }
+  for _ in 0..20 {
+    outer = grower.flat_map_ring()
+    for pole in [none, Pole.north, Pole.south] { _ = checked_split(Polygon { outer, pole }) }
+  }
 }
