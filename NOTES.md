@@ -13,9 +13,6 @@
   is drawn in place of a band. Refusing it would refuse rings that were closed by copying.
 - **Should a shape's polygons be allowed to overlap?** They aren't compared with each other, so ground
   that they share counts twice in the area, with no warning. It could be refused, or counted once.
-- **Does a slit cap circle its pole?** Not if its ring comes all the way back along the pole. It's drawn
-  correctly, but is explained as circling no pole. Like a mask of the world, it can't have a `pole`, or
-  a hole that goes round, such as Antarctica in an ocean. Both could be taken as caps.
 - **Should `--geojson` keep a sliver that rounding flattens?** A piece that's thinner than the 12th
   decimal place is printed as a ring with no area, which a strict reader may refuse. It could be left
   out.
@@ -47,8 +44,9 @@
   doesn't lie along the pole that it would enclose, and would also be accepted, alone, as a ring that
   doesn't go round, if every bare edge went right across the map. The message names the first such
   edge, and takes the place of one about equal halves, no area, a crossing or a misplaced hole.
-- `pole` on a ring that doesn't go round the world is refused, as is a hole that goes round when its
-  outer ring doesn't.
+- An outer ring that doesn't go round the world holds a pole if its inside borders that pole's whole
+  length, even if a coast comes down to the pole at a point. Its `pole` is refused unless it's held.
+- A hole that goes round is refused when its outer ring doesn't.
 - A hole that crosses the seam becomes a notch in the pieces on each side.
 - Parts of a polygon that meet only at points are separate pieces, and join into separate polygons. An
   edge that another ring touches in its middle gains a vertex there.

@@ -33,6 +33,9 @@ line or a file that can't be read, and 3 if output was lost.
 - A polygon may have `"holes"`, a list of rings.
 - A ring that goes round the world usually encloses its smaller side. To choose, give its polygon
   `"pole": "north"` or `"south"`. A hole that goes round too leaves a band.
+- An outer ring that doesn't go round *holds* a pole if its inside borders that pole's whole length. A
+  slit cap that comes back along its pole holds one, and a mask of the world holds both. `pole` may name
+  a held pole.
 
 ## Pieces
 

@@ -69,7 +69,11 @@ fn about_polygon(polygon: Split) -> List<Text> {
   sentences.push(match polygon.region.cap {
     some(cap) =>
       "the outer ring circles the {cap.pole.name} pole, which is inside because {why(cap.reason)}."
-    none => "the outer ring circles no pole."
+    none => match polygon.region.rings[0].held_poles() {
+      [] => "the outer ring circles no pole."
+      [pole] => "the outer ring runs all along the {pole.name} pole, which is inside."
+      else => "the outer ring runs all along both poles, which are inside."
+    }
   })
 
   holes = polygon.pieces.sum(piece => Int(piece.holes.size))

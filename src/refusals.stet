@@ -61,7 +61,8 @@ pub Refusal is Shown {
       }
       :even_halves => "the outer ring divides the world into equal halves; "
         + `say which is inside, with "pole":"north" or "pole":"south"`
-      :pole_not_circled => "a pole is given, but the outer ring doesn't go round the world"
+      :pole_not_circled => "a pole is given, but the outer ring doesn't go round the world, "
+        + "or run all along that pole"
       :only_hole_circles(ring) => "{ring} goes round the world, but the outer ring doesn't"
       :no_area(ring) => "{ring} has no area, so it's flat or crosses itself; "
         + "an edge that's meant to go the long way, or right round the world, needs a direction"

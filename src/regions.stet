@@ -47,7 +47,7 @@ fn cap_of(outer: Ring, holes: [Ring], given: Pole?) -> Cap? {
       has_no_clue(outer, holes, given)
         and outer.doubled_area_to(:north) == outer.doubled_area_to(:south)
     } else {
-      given is not none or any hole in holes { circles(hole) }
+      (given is some(pole) and not outer.holds(pole)) or any hole in holes { circles(hole) }
     }
 
   claim if succeeds { (result is not none) == circles(outer) }
@@ -69,7 +69,7 @@ fn cap_of(outer: Ring, holes: [Ring], given: Pole?) -> Cap? {
   circling_hole = holes.find_where(hole => hole.turns() != 0)
   if outer.turns() == 0 {
     if circling_hole is some(index) { fail Refusal.only_hole_circles(:hole(index + 1)) }
-    if given is not none { fail Refusal.pole_not_circled }
+    if given is some(pole) and not outer.holds(pole) { fail Refusal.pole_not_circled }
     return none
   }
 

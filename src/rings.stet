@@ -148,6 +148,15 @@ pub fn Ring.touches(self, pole: Pole) -> Bool {
   @edges.any(edge => edge.from.lat == pole.lat)
 }
 
+// Whether the ring doesn't go round the world, and its inside borders the pole's whole length. Such
+// a ring has its inside beside a pole just where it runs along it, and doesn't come straight back.
+pub fn Ring.holds(self, pole: Pole) -> Bool {
+  along = @edges.sum(edge => if edge.lies_along(pole) { Int(edge.span) } else { 0 })
+  along.abs() == full_turn and @turns() == 0
+}
+
+pub fn Ring.held_poles(self) -> List<Pole> { Pole.all.filter(pole => @holds(pole)) }
+
 // A place away from the poles where the ring goes along the seam and straight back.
 pub fn Ring.spike_on_seam(self) -> Position? {
   moving = @edges.filter(edge => edge.span != 0 or edge.from.lat != edge.to.lat)
