@@ -95,3 +95,22 @@ test "a slit cap and a mask are said to have their poles inside" {
   expect explained(world)[0]
     == "Polygon 1: the outer ring runs all along both poles, which are inside."
 }
+
+test "each hole that goes round in a slit cap or a mask is said to cut out its pole" {
+  cases: List<(Text, grid.Pole?, List<Str>, Str, Int)> = [
+    ("{slit_antarctica}; 0 -80 east", none, ["south"], "80°S to 65°S", 3600),
+    ("{world}; 0 80 east; 0 -60 east", none, ["north", "south"], "60°S to 80°N", 50_400),
+    ("{world}; 0 -60 east", :north, ["north"], "90°S to 60°S", 10_800),
+  ]
+  for (text, pole, cut_out, height, area) in cases {
+    shape = shapes.Shape { name: none, polygons: [grid.Polygon { ..polygon(text), pole }] }.split()
+    sentences = explain(shape)
+    expect sentences.filter(sentence => sentence.starts_with("Polygon 1: hole"))
+      == List.filled_by(cut_out.size, i => {
+        "Polygon 1: hole {i + 1} goes round the world, and cuts out the {cut_out[i]} pole."
+      })
+
+    expect sentences.has("The narrowest box goes right round the world, from {height}.")
+    expect shape.area() == "{area}000000000000"
+  }
+}

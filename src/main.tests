@@ -5,6 +5,8 @@ import server/scenarios { CommandResult, run_command, start_command }
 const wedge: Str = embed "../examples/wedge.json"
 const gallery: Str = embed "../examples/gallery.json"
 const wedge_pieces: Str = embed "../test/wedge.pieces.json"
+const ocean: Str = embed "../examples/ocean.json"
+const ocean_pieces: Str = embed "../test/ocean.pieces.json"
 
 fn with_tool(scene: fn()) {
   scenarios.run(main, autostart: false, files: [("in", wedge)], scene)
@@ -167,6 +169,16 @@ test "join undoes split, and starts each ring at its least vertex" with scenario
     expect json.equals(joined.stdout, gallery)
     expect run_command("join", input: wedge_pieces).stdout
       .contains(`{"outer":[[-160000000,10000000],[170000000,20000000],[170000000,0]]}`)
+  })
+}
+
+test "an ocean with Antarctica as a hole is drawn, and is the same once it's joined"
+    with scenarios {
+  with_tool(() => {
+    expect run_command("split", input: ocean) == CommandResult { stdout: ocean_pieces }
+
+    again = run_command("split", input: run_command("join", input: ocean_pieces).stdout).stdout
+    expect again.cut_text("explanation").0 == ocean_pieces.cut_text("explanation").0
   })
 }
 

@@ -192,3 +192,25 @@ test "a pole may be named just if the ring holds it, and changes nothing" {
   expect around(:north, slit_antarctica) fails :pole_not_circled
   expect around(:south, "-180 -70 east, 179 -70, 179 -90 west, -180 -90") fails :pole_not_circled
 }
+
+test "a hole that goes round cuts out the one pole that's held, even on its larger side" {
+  expect pieces_of("-180 60 east, 180 60, 180 -90 west, -180 -90; 180 50 {each("east", "west")}")
+    == [piece("-180 50, 180 50, 180 60, -180 60")]
+}
+
+test "in a mask, a hole cuts out the pole given, or the one it touches, or its smaller side" {
+  peak = "-180 -60, -10 -60, 0 90, 10 -60"
+  expect around(:south, "{world}; {peak}")
+    == [piece("-180 -60, -10 -60, 0 90, -180 90"), piece("0 90, 10 -60, 180 -60, 180 90")]
+  expect pieces_of("{world}; {peak}")
+    == [piece("-180 -90, 180 -90, 180 -60, 10 -60, 0 90, -10 -60, -180 -60")]
+  expect pieces_of("{world}; 180 80 east; 180 -60 east")
+    == [piece("-180 -60, 180 -60, 180 80, -180 80")]
+}
+
+test "holes that go round still have to lie inside the outer ring, and outside each other" {
+  expect pieces_of("{slit_antarctica}; 0 {each(-72, -60)} east") fails :misplaced_hole(_)
+  expect pieces_of("{world}; 0 -60 east; 0 -70 east") fails :misplaced_hole(_)
+  expect pieces_of("{world}; 0 -60 east; 0 -80, 9 -80, 0 -70") fails :misplaced_hole(_)
+  expect around(:north, "{world}; 0 80 east; 0 -60 east") fails :misplaced_hole(_)
+}
