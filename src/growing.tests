@@ -89,6 +89,17 @@ pub fn Grower.flat_map_ring(edit self) -> List<Vertex> {
   if @rng.chance(0.3) { ring + [ring[0]] } else { ring }
 }
 
+// An edit that often adds a hole which goes round the world.
+pub fn Grower.pierced(edit self, take polygon: Polygon) -> Polygon {
+  match @rng.below(6) {
+    0..=1 => @add_hole(edit polygon, @circle())
+    2 => @add_hole(edit polygon, @flat_map_ring())
+    else => return @edited(polygon)
+  }
+
+  polygon
+}
+
 pub fn Grower.edited(edit self, take polygon: Polygon) -> Polygon {
   is_first = polygon.outer.is_empty()
   match @rng.below(10) {

@@ -128,14 +128,19 @@ fn inside_of(ring: Int, turns_east: Int, pole: Pole?, all: [(Cell, List<Pass>)])
   if windings.size == 2 and not inside.is_empty() { inside } else { none }
 }
 
-// The cells inside the first ring and outside the others, or none if that isn't clear.
+// The cells inside the first ring and outside the others, or none if that isn't clear. A ring that
+// goes round encloses the pole, or its own likely one if there's none.
 fn enclosed(rings: [List<Line>], pole: Pole?, slices: [Int]) -> List<Cell>? {
   strips = cells.strips(rings, slices)
   if strips.any(strip => strip.has_crossing()) { return none }
 
   all = strips.flat_map(strip => strip.cells())
   var insides = List<Set<Cell>>()
-  for index, ring in rings { insides.push(try inside_of(index, turns(ring), pole, all)) }
+  for index, ring in rings {
+    side = pole else likely_pole(ring)
+    if turns(ring) != 0 and side is none { return none }
+    insides.push(try inside_of(index, turns(ring), side, all))
+  }
 
   var slits = try upright_slits(rings, strips[strips.size - 1])
   for strip in strips { slits.append(try level_slits(strip)) }
@@ -212,15 +217,13 @@ pub fn held_poles(ring: [Vertex], slices: [Int]) -> List<Pole> {
 // The ground that a polygon covers, or none if it has to be refused.
 pub fn ground(polygon: Polygon, slices: [Int]) -> List<Cell>? {
   rings = rings_of(polygon).map(ring => lines(ring))
-  most_turns = min(turns(rings[0]).abs(), 1)
+  held = held_poles(polygon.outer, slices)
+  most_turns = if turns(rings[0]) == 0 and held.is_empty() { 0 } else { 1 }
   if rings.any(ring => turns(ring).abs() > most_turns or has_spike(ring)) { return none }
   if rings_of(polygon).any(ring => has_ambiguous_edge(ring)) { return none }
   if turns(rings[0]) == 0 {
-    if polygon.pole is some(pole) and not held_poles(polygon.outer, slices).has(pole) {
-      return none
-    }
-
-    return enclosed(rings, none, slices)
+    if polygon.pole is some(pole) and not held.has(pole) { return none }
+    return enclosed(rings, if held is [only] { only } else { polygon.pole }, slices)
   }
 
   if polygon.pole is some(pole) { return enclosed(rings, pole, slices) }

@@ -4,6 +4,7 @@ import ./comparing { checked_split, try_split }
 import ./grid { Pole, Polygon, Position, Vertex, degree, half_turn, quarter_turn }
 import ./growing { Canvas, Grower, on_map }
 import ./joining { join }
+import ./model
 import ./pieces { Piece }
 
 // Passes `judge` each polygon that's tried, with its pieces unless it's refused.
@@ -72,5 +73,20 @@ test "the bands, slit caps and masks that flat maps write are judged as the mode
   for _ in 0..20 {
     outer = grower.flat_map_ring()
     for pole in [none, Pole.north, Pole.south] { _ = checked_split(Polygon { outer, pole }) }
+  }
+}
+
+test "masks and slit caps with holes that go round are split and joined as the model says" (
+  seed: u64,
+) {
+  var grower = Grower { rng: random.new(seed), canvas: Canvas { step: each(1, 15 * degree) } }
+  var polygon = Polygon { outer: grower.flat_map_ring() }
+  while model.held_poles(polygon.outer, model.meridians([polygon])).is_empty() {
+    polygon.outer = grower.flat_map_ring()
+  }
+
+  for _ in 0..40 {
+    candidate = grower.pierced(polygon)
+    if checked_split(candidate) is not none { polygon = candidate }
   }
 }

@@ -2,7 +2,7 @@
 // have no clear inside.
 import ./comparing { checked_split }
 import ./grid { Direction, Pole, Polygon, Position, Vertex, degree }
-import ./sketch { polygon }
+import ./sketch { polygon, world }
 
 fn lattice(lons: [Int], lats: [Int], direction: Direction? = none) -> List<Vertex> {
   lons.flat_map(lon => lats.map(lat => Vertex { position: Position { lon, lat }, direction }))
@@ -62,4 +62,15 @@ test "every triangular hole at the seam is judged as the model says" {
   )
   points = lattice(in_degrees([170, 180, -170]), in_degrees([60, 70, 90]))
   check_all(all_rings(points, 3).map(hole => Polygon { ..around, holes: around.holes + [hole] }))
+}
+
+test "every four-sided hole between the poles is judged as the model says, in a mask or a slit cap" {
+  around = each(
+    polygon(world),
+    Polygon { ..polygon(world), pole: :north },
+    polygon("{world}; -180 10, -60 -20, 60 -90"),
+    polygon("-180 10, -60 90, 60 40, 180 10, 180 -90 west, -180 -90"),
+  )
+  points = lattice(in_degrees([-180, -60, 60]), in_degrees([-90, 10, 90]))
+  check_all(all_rings(points, 4).map(hole => Polygon { ..around, holes: around.holes + [hole] }))
 }
