@@ -27,6 +27,9 @@
 7. A shape with no clear inside is refused, and never drawn as a guess.
 8. If a bare edge lets my outer ring be read as a cap or as other ground, it's refused until I say
    which.
+9. A mask or slit cap with holes that go round gives pieces with exactly its ground and area, and the
+   narrowest box.
+10. Joining those pieces gives the same ground back, and `split` accepts what `join` prints.
 
 ## Other rules
 - Rings may touch themselves and each other at points. They may not cross, share an edge or enclose
@@ -46,7 +49,9 @@
   edge, and takes the place of one about equal halves, no area, a crossing or a misplaced hole.
 - An outer ring that doesn't go round the world holds a pole if its inside borders that pole's whole
   length, even if a coast comes down to the pole at a point. Its `pole` is refused unless it's held.
-- A hole that goes round is refused when its outer ring doesn't.
+- A hole may go round only if its outer ring does too, or holds a pole. It cuts out its side toward a
+  held pole. If both are held, the first of these chooses for each hole: the polygon's `pole`; the only
+  pole that the hole touches; the hole's smaller side. A tie is refused.
 - A hole that crosses the seam becomes a notch in the pieces on each side.
 - Parts of a polygon that meet only at points are separate pieces, and join into separate polygons. An
   edge that another ring touches in its middle gains a vertex there.

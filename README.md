@@ -36,6 +36,9 @@ line or a file that can't be read, and 3 if output was lost.
 - An outer ring that doesn't go round *holds* a pole if its inside borders that pole's whole length. A
   slit cap that comes back along its pole holds one, and a mask of the world holds both. `pole` may name
   a held pole.
+- In such a ring, a hole that goes round cuts out the held pole. In a mask it usually cuts out its
+  smaller side, as Antarctica does in [examples/ocean.json](examples/ocean.json). There `pole` chooses
+  the pole that every such hole cuts out.
 
 ## Pieces
 

@@ -61,8 +61,11 @@ fn about_polygon(polygon: Split) -> List<Text> {
   for index, ring in polygon.region.rings {
     name = RingName.at(index)
     sentences.append(ring.edges.filter_map(edge => about_edge(edge, name, uncut_poles)))
-    if ring.turns() != 0 and name is :hole(_) {
-      sentences.push("{name} goes round the world, which leaves a band.")
+    if name is :hole(_) and polygon.region.poles[index] is some(pole) {
+      sentences.push(match polygon.region.cap {
+        some(_) => "{name} goes round the world, which leaves a band."
+        none => "{name} goes round the world, and cuts out the {pole.name} pole."
+      })
     }
   }
 

@@ -29,5 +29,5 @@ pub Position is Shown {
 // `direction` is that of the edge from this vertex to the next.
 pub data Vertex { position: Position, direction: Direction? = none }
 
-// `pole` says which side is inside, if the outer ring goes round the world.
+// `pole` says which side is inside each ring that goes round the world.
 pub data Polygon { outer: List<Vertex>, holes: List<List<Vertex>> = [], pole: Pole? = none }

@@ -102,6 +102,11 @@ test "each refusal names the ring at fault, and says why" with scenarios {
       "the outer ring doubles back along the seam at [180000000,9]",
     ),
     (`"outer":[[0,0,"east"]]`, "the outer ring divides the world into equal halves"),
+    (
+      `"outer":[[-180000000,-90000000,"east"],[180000000,-90000000],[180000000,90000000,"west"],`
+        + `[-180000000,90000000]],"holes":[[[0,0,"east"]]]`,
+      `hole 1 divides the world into equal halves; say which it cuts out, with "pole":"north" or`,
+    ),
     (square + `,"pole":"north"`, "a pole is given, but the outer ring doesn't go round the world"),
     (
       square + `,"holes":[[[1,1],[2,1],[1,2]],[[0,5,"east"]]]`,

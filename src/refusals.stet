@@ -25,7 +25,7 @@ pub type Refusal =
   | too_many_turns(RingName, Int)
   | spike_on_seam(RingName, Position)
   | bare_edge(Edge)
-  | even_halves
+  | even_halves(RingName)
   | pole_not_circled
   | only_hole_circles(RingName)
   | no_area(RingName)
@@ -59,8 +59,10 @@ pub Refusal is Shown {
           + "as in [{edge.from.lon},{edge.from.lat},\"{way}\"], "
           + `and if the ring is a cap, give "pole":"north" or "pole":"south"`
       }
-      :even_halves => "the outer ring divides the world into equal halves; "
+      :even_halves(:outer) => "the outer ring divides the world into equal halves; "
         + `say which is inside, with "pole":"north" or "pole":"south"`
+      :even_halves(hole) => "{hole} divides the world into equal halves; "
+        + `say which it cuts out, with "pole":"north" or "pole":"south"`
       :pole_not_circled => "a pole is given, but the outer ring doesn't go round the world, "
         + "or run all along that pole"
       :only_hole_circles(ring) => "{ring} goes round the world, but the outer ring doesn't"

@@ -27,8 +27,8 @@ fn faces_of(region: Region) -> List<List<Segment>> {
   var boundary = List<Segment>()
   for index, ring in region.rings {
     name = RingName.at(index)
-    if region.doubled_area_inside(ring) == 0 { fail Refusal.no_area(name) }
-    faces = sweep.faces(flat_boundary(ring, region.pole_inside(ring))) catch tangle {
+    if region.doubled_area_inside(index) == 0 { fail Refusal.no_area(name) }
+    faces = sweep.faces(flat_boundary(ring, region.poles[index])) catch tangle {
       fail Refusal.tangled_ring(name, tangle)
     }
 
@@ -48,7 +48,7 @@ fn faces_of(region: Region) -> List<List<Segment>> {
 // Whether the ring would be accepted alone, as one that doesn't go round the world.
 fn encloses_ground_without_circling(take ring: Ring) -> Bool {
   if ring.turns() != 0 or ring.spike_on_seam() is not none { return false }
-  _ = faces_of(Region { rings: [ring], cap: none }) catch _ { return false }
+  _ = faces_of(Region { rings: [ring], poles: [none], cap: none }) catch _ { return false }
   true
 }
 
@@ -84,7 +84,7 @@ pub fn split(polygon: Polygon) -> Split {
 
   region = Region(polygon) catch refusal {
     // That message offers only a pole, which would turn a band into a cap.
-    if refusal is :even_halves {
+    if refusal is :even_halves(:outer) {
       refuse_second_reading(regions.unwrap(polygon.outer, :outer), none)
     }
 

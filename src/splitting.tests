@@ -115,7 +115,7 @@ test "a ring round the world encloses its smaller side, whichever way it's wound
 test "a given pole decides, and the equator needs one" {
   expect around(:south, "180 60 east") == [piece("-180 -90, 180 -90, 180 60, -180 60")]
   expect around(:north, "180 0 west") == [piece("-180 0, 180 0, 180 90, -180 90")]
-  expect pieces_of("180 0 west") fails :even_halves
+  expect pieces_of("180 0 west") fails :even_halves(:outer)
 }
 
 test "a cap that's already slit to its pole keeps that pole, even if it's the larger side" {
