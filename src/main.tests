@@ -168,6 +168,20 @@ test "malformed input is refused, with its place" with scenarios {
   })
 }
 
+test "a message about the whole document says that it's about the input" with scenarios {
+  cases: List<(Str, Str)> = [
+    ("[]", "must be an object"),
+    ("null", "must be an object"),
+    ("", "must be JSON, but is empty"),
+    (`{"shapes":[],"shapes":[]}`, "has a duplicate key in an object"),
+    (`{"shapes":[],"":null}`, "can't have a field with no name"),
+  ]
+  command = each("split", "explain", "join")
+  with_tool(() => {
+    for (input, message) in cases { expect refusal(command, input) == "the input {message}" }
+  })
+}
+
 test "join undoes split, and starts each ring at its least vertex" with scenarios {
   with_tool(() => {
     joined = run_command("join", input: run_command("split", input: gallery).stdout)
