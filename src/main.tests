@@ -182,6 +182,18 @@ test "a message about the whole document says that it's about the input" with sc
   })
 }
 
+test "whatever the document, a refusal starts with what it's about" (sample: json.Sample, kept: u8?)
+    with scenarios {
+  whole = sample.tree().json()
+  input = whole.first_bytes(kept else whole.size)
+  with_tool(() => {
+    result = run_command("split", input: input)
+    subjects: List<Str> = ["the input ", "shape ", `"`]  // A path is in quotes.
+    expect result.exit_code == 0
+      or subjects.any(subject => result.stderr.starts_with("dateline: {subject}"))
+  })
+}
+
 test "join undoes split, and starts each ring at its least vertex" with scenarios {
   with_tool(() => {
     joined = run_command("join", input: run_command("split", input: gallery).stdout)
