@@ -69,5 +69,6 @@
   that's given, which has to be spelled as `split` prints it. It ignores `bbox` and `explanation`.
 - An unknown or repeated field is refused, and so is input of 1 GiB or more, even if `split` printed it.
 - The first refusal ends the run, and nothing is printed for other shapes.
-- Messages count shapes, polygons and holes from 1. A JSON path, such as `shapes[0]`, counts from 0.
+- Messages count shapes, polygons and holes from 1. A JSON path, such as `shapes[0]`, counts from 0. A
+  message about the whole document calls it "the input".
 - `explain` shows no control character or direction mark from a name. The JSON forms keep them.

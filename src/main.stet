@@ -41,7 +41,7 @@ fn report(exit_code: u8, message: Str) -> u8 {
 
 // The error's own text is meant for a log, and hides the name of an unknown field.
 fn describe(e: json.Error) -> Text {
-  if e.path.is_empty() { "{e}" } else { "{json.quote(e.path)}: {e.reason}" }
+  if e.path.is_empty() { "the input {e.reason}" } else { "{json.quote(e.path)}: {e.reason}" }
 }
 
 fn main() -> u8 {

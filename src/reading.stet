@@ -49,6 +49,12 @@ fn shape(node: Node) -> Shape {
 
 fn each_shape<T: Owned>(input: [u8], read_shape: fn(Node) -> T fails json.Error) -> List<T> {
   document = json.parse(input)
+
+  // Left to the library, these would read "the input is needed" and "the input isn't allowed here".
+  root = document.root()
+  if not root.has_value() { fail root.error("must be an object") }
+  if root.get("") is not none { fail root.error("can't have a field with no name") }
+
   document.deny_unknown_names(["shapes"])
   document.at("shapes").items().map(read_shape)
 }
