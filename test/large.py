@@ -62,3 +62,14 @@ check(comb + [[170 * DEGREE, TEETH * 300], [160 * DEGREE, TEETH * 300], [160 * D
 corners = [(175 * DEGREE + 1 + 2 * random.randrange(5 * DEGREE), i * 400) for i in range(50_000)]
 box = [[lon * DEGREE, lat * DEGREE] for lon, lat in [(170, -1), (190, -1), (190, 80), (170, 80)]]
 check(box, [[[x, y], [x + 50, y + 300], [x + 30_000, y + 7]] for x, y in corners], 2)
+
+# An ocean, which is a mask of the world with a long coast round each pole.
+mask = [[-180 * DEGREE, -90 * DEGREE, "east"], [180 * DEGREE, -90 * DEGREE],
+        [180 * DEGREE, 90 * DEGREE, "west"], [-180 * DEGREE, 90 * DEGREE]]
+south, north = [[[lon, lat * DEGREE + random.randrange(9 * DEGREE)]
+                 for lon in range(7 - 180 * DEGREE, 180 * DEGREE, 3600)] for lat in [-75, 70]]
+split = run("split", {"shapes": [{"polygons": [{"outer": mask, "holes": [south, north]}]}]})
+[piece] = split["shapes"][0]["pieces"]
+ends = [[coast[0][0] + 360 * DEGREE, coast[0][1]] for coast in [south, north]]
+assert area([piece["outer"]]) == area([south + ends + north[::-1]])
+assert run("split", run("join", split))["shapes"][0]["pieces"] == [piece]
