@@ -1,21 +1,16 @@
 # Notes
 
 ## Open questions
-- **Which pole does a ring circle?** On a grid that wraps, a ring that goes round the world has a
-  pole on each side, and the spec doesn't say which is inside. Real data is wound both ways, so the
-  order of the vertices doesn't decide. The first of these does: the polygon's `pole`; the side that
-  has a hole which also goes round; the only pole that the ring touches; the smaller side. A tie is
-  refused.
-- **Is a shape always an area?** The spec speaks only of rings and holes, so lines and lone points
-  aren't read. A shape may have several polygons, which share one box.
-- **Is a closing vertex with the first one's direction just a copy?** It's taken as one, and dropped. If
-  it was meant to go right round, as in `[0,10,"east"] [20,40] [-100,40] [100,20] [0,10,"east"]`, a cap
-  is drawn in place of a band. Refusing it would refuse rings that were closed by copying.
-- **Should a shape's polygons be allowed to overlap?** They aren't compared with each other, so ground
-  that they share counts twice in the area, with no warning. It could be refused, or counted once.
-- **Should `--geojson` keep a sliver that rounding flattens?** A piece that's thinner than the 12th
-  decimal place is printed as a ring with no area, which a strict reader may refuse. It could be left
-  out.
+Vertices here are in degrees. A *bare* edge goes from -180° to 180°, or back, with no direction.
+- **Should a hole's bare edge be refused too?** Only an outer ring's is. So as a hole in a mask, the band
+  `[-180,20] [180,20] [180,10] [60,5] [-60,5]` goes round, and cuts out everything north of it too. It
+  could be refused as an outer ring is.
+- **Should a mask with one bare edge be read as a mask?** `[-180,-90,"east"] [180,-90] [180,90] [-180,90]`
+  goes round. With Antarctica as a hole it encloses the north pole, along which its bare edge lies, so
+  it isn't refused. The band that's left is Antarctica, and not the ocean. It could be refused.
+- **Does rule 8 cover a ring that doesn't go round as it's read?** It's taken not to.
+  `[-180,10] [180,10] [170,20] [-170,20]` is drawn as a small triangle, though with `"east"` on its bare
+  edge it's a cap. `join` prints bare edges in such rings, so it would have to change too.
 
 ## Rules that must always hold
 1. My pieces cover just what my shape covered, and their grid area is exactly its area.
@@ -32,6 +27,13 @@
 10. Joining those pieces gives the same ground back, and `split` accepts what `join` prints.
 
 ## Other rules
+- A shape is always an area, so lines and lone points aren't read.
+- A shape may have several polygons, which share one box. They aren't compared, so ground that they
+  share counts twice in the area.
+- A last vertex that repeats the first, direction and all, is only a copy, and is dropped.
+- The order of a ring's vertices doesn't decide which pole an outer ring circles. The first of these
+  does: the polygon's `pole`; the side that has a hole which also goes round; the only pole that the
+  ring touches; the smaller side. A tie is refused.
 - Rings may touch themselves and each other at points. They may not cross, share an edge or enclose
   nothing, and a hole lies inside its outer ring and outside the other holes.
 - Three or more edges can cross at one point so that inside and outside alternate round it. That's
@@ -59,6 +61,7 @@
   if that makes it narrower.
 - Printed rings have their area on the left, so outer rings run counterclockwise and holes clockwise.
   Each starts at its least longitude, and then latitude. Only GeoJSON repeats the first vertex.
+- `--geojson` keeps a sliver that rounding flattens.
 - `join` gives back the same ground, but not always the same spelling. It drops repeated vertices and
   those where a straight edge passes through the seam, writes a direction only where one is needed, and
   always names a circled pole. A band's outer ring is its southern one.

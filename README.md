@@ -54,6 +54,14 @@ A cut that falls between grid lines has its latitude as an exact fraction. The b
 `.5`. `--geojson` rounds cuts to 12 decimal places of a degree, so `join` reads only the exact form.
 [NOTES.md](NOTES.md) has the finer rules.
 
+## Limits
+
+- A last vertex that repeats the first, direction and all, is only a copy. It's dropped even if you meant
+  it to go right round, which can turn a band into a cap. Start such a ring at another vertex.
+- A shape's polygons aren't compared, so ground that they share counts twice in the area.
+- `--geojson` keeps a sliver that rounding flattens, as a ring with no area, which a strict reader may
+  refuse.
+
 A shape with a million vertices takes about 2 seconds and 500 MB. If every edge crosses the seam, it
 takes about 9 seconds and 1.7 GB.
 
