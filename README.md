@@ -72,9 +72,15 @@ anything is written.
 - A shape is refused if an edge of any of its rings spans half the world and has no direction, and no
   other shape gets that refusal. Each unwrapped edge reaches its next vertex in the direction given, or
   else by the short way. No vertex is left out, except a last one that repeats the first.
-- A polygon has a pole just if its outer ring goes round the world. That's the pole given, or else one
-  on whose side a circling hole is no larger than the ring, or else the only pole touched, or else the
-  smaller side. A tie is refused. That the pieces then lie on that side is only tested.
+- A polygon circles a pole just if its outer ring goes round the world. That's the pole given, or else
+  one on whose side a circling hole is no larger than the ring, or else the only pole touched, or else
+  the smaller side. A tie is refused. That the pieces then lie on that side is only tested.
+- Any other polygon may name only a pole that it holds, and a hole of its that goes round cuts out a held
+  pole. If both are held, that's the pole given, or else the only one that the hole touches, or else its
+  smaller side. A tie is refused. Finding which poles are held is only tested.
+- A cap with no `pole` is never drawn if it has a bare edge off its own pole, and its second reading
+  would be accepted. A polygon with a `pole` never gets that refusal. Making that reading and judging it
+  are only tested, and so is that other caps are still drawn.
 - Cutting one edge gives the same latitude on both sides of the seam, exactly on that edge, and keeps
   the area under it. Mending the two parts gives that edge back.
 - Each of a shape's polygons is split. The box holds the outer ring of every piece of them all, and no
@@ -90,9 +96,11 @@ no clear inside, joining whole polygons, the explanation, and reading and writin
 - A plain model slices a polygon into cells with exact corners, or says that it has to be refused. The
   pieces and the joined polygons have to have just those cells, and the box has to be theirs.
 - It's compared with random polygons, from world-wide ones to those a few millionths wide at the seam,
-  and with every short ring on small lattices at the seam and the poles.
+  with random bands, slit caps and masks as flat maps write them, with holes that go round in those, and
+  with every short ring on small lattices at the seam and the poles.
 - For random shapes of several polygons, it's compared with what `split` and `join` print, and
   `--geojson` is compared with the exact form, point by point.
-- For those random polygons and short rings, the cuts that are explained are compared with the pieces.
+- For those random polygons and short rings, the cuts that are explained are compared with the pieces, and
+  the poles that are said to be held are compared with the model.
 - The rest of the explanation, the messages and the pieces that `join` refuses are tested by examples
   alone. Large shapes are measured with Python's fractions.
