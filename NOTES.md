@@ -2,15 +2,12 @@
 
 ## Open questions
 Vertices here are in degrees. A *bare* edge goes from -180° to 180°, or back, with no direction.
-- **Should a hole's bare edge be refused too?** Only an outer ring's is. So as a hole in a mask, the band
-  `[-180,20] [180,20] [180,10] [60,5] [-60,5]` goes round, and cuts out everything north of it too. It
-  could be refused as an outer ring is.
-- **Should a mask with one bare edge be read as a mask?** `[-180,-90,"east"] [180,-90] [180,90] [-180,90]`
-  goes round. With Antarctica as a hole it encloses the north pole, along which its bare edge lies, so
-  it isn't refused. The band that's left is Antarctica, and not the ocean. It could be refused.
-- **Does rule 8 cover a ring that doesn't go round as it's read?** It's taken not to.
-  `[-180,10] [180,10] [170,20] [-170,20]` is drawn as a small triangle, though with `"east"` on its bare
-  edge it's a cap. `join` prints bare edges in such rings, so it would have to change too.
+- **Should `fix` take an edge from 0° to 360° as bare?** It's taken not to be, so it goes the short way
+  and has no width. A world box from 0° to 360° is then refused, but the band
+  `[0,20] [360,20] [360,10] [240,5] [120,5]` goes round, and is mended as a cap. It could be refused.
+- **Is a reading valid if it divides the world into equal halves?** It's taken not to be, since `split`
+  refuses it. So `fix` mends `[-180,10] [180,10] [60,-5] [-60,-5]` as a band, though it refuses the same
+  ring a degree further north as having two readings.
 
 ## Rules that must always hold
 1. My pieces cover just what my shape covered, and their grid area is exactly its area.
@@ -20,13 +17,17 @@ Vertices here are in degrees. A *bare* edge goes from -180° to 180°, or back, 
 5. The box holds my whole shape, and no narrower box does.
 6. Joining the pieces gives me my shape back.
 7. A shape with no clear inside is refused, and never drawn as a guess.
-8. If a bare edge lets my outer ring be read as a cap or as other ground, it's refused until I say
-   which.
+8. If my outer ring or hole goes round the world as it's read, and a bare edge lets it be other ground
+   too, `split` refuses it until I say which. A ring that doesn't go round as it's read stays as it is.
 9. A mask or slit cap with holes that go round gives pieces with exactly its ground and area, and the
    narrowest box.
 10. Joining those pieces gives the same ground back, and `split` accepts what `join` prints.
+11. `fix` loses and changes nothing of mine, except mended geometries and their boxes.
+12. A mended geometry has my ground, apart from rounding, and no edge of 180° or more.
+13. Fixing what `fix` printed changes nothing.
 
 ## Other rules
+Those about reading the input, and about ending the run, aren't for `fix`, which has its own below.
 - A shape is always an area, so lines and lone points aren't read.
 - A shape may have several polygons, which share one box. They aren't compared, so ground that they
   share counts twice in the area.
@@ -45,10 +46,13 @@ Vertices here are in degrees. A *bare* edge goes from -180° to 180°, or back, 
 - A ring may run along itself only as a slit through its own inside, on the seam or a pole.
 - A ring that goes along the seam and straight back, other than at a pole, is refused. It's usually a
   band whose long edge lacks a direction.
-- A polygon with no `pole` is refused if its outer ring goes round the world, has a bare edge that
-  doesn't lie along the pole that it would enclose, and would also be accepted, alone, as a ring that
-  doesn't go round, if every bare edge went right across the map. The message names the first such
-  edge, and takes the place of one about equal halves, no area, a crossing or a misplaced hole.
+- A polygon with no `pole` is refused if its outer ring or a hole goes round the world, has a bare edge
+  that doesn't lie along the pole that it would enclose, and would also be accepted, alone, as a ring
+  that doesn't go round, if every bare edge went right across the map. The message names the first such
+  edge, and takes the place of one about equal halves, no area, a crossing, a misplaced hole or a hole
+  that goes round alone.
+- It's also refused, wherever its bare edges lie, if its outer ring and a hole both go round, and the
+  outer ring would be a mask with those edges across.
 - An outer ring that doesn't go round the world holds a pole if its inside borders that pole's whole
   length, even if a coast comes down to the pole at a point. Its `pole` is refused unless it's held.
 - A hole may go round only if its outer ring does too, or holds a pole. It cuts out its side toward a
@@ -75,3 +79,26 @@ Vertices here are in degrees. A *bare* edge goes from -180° to 180°, or back, 
 - Messages count shapes, polygons and holes from 1. A JSON path, such as `shapes[0]`, counts from 0. A
   message about the whole document calls it "the input".
 - `explain` shows no control character or direction mark from a name. The JSON forms keep them.
+- `split`, `explain` and `join` refuse a document whose `type` is one of GeoJSON's, and suggest `fix`.
+
+### `fix`
+- It prints one line. Whatever isn't mended keeps its order and its spelling, even a string's escapes
+  and a repeated name. Only a byte-order mark and the spaces between tokens go.
+- Input isn't GeoJSON if a `type`, `features`, `geometry`, `geometries` or `coordinates` that it needs
+  is missing, repeated or of the wrong form, or if a position isn't two or more numbers. Other members,
+  such as `properties` and `bbox`, aren't checked. Input of 1 GiB or more is refused.
+- Coordinates are rounded to millionths of a degree, ties to even, before any limit is applied. A
+  geometry then needs mending if it has a longitude beyond ±180°, or an edge whose longitudes differ by
+  180° or more. A ring's closing edge counts, written or not. A GeometryCollection needs it if a member
+  does.
+- Only a Polygon or a MultiPolygon is mended. Longitudes up to ±360° wrap, and edges go the short way.
+- A ring's bare edges all go right across the map if it's then valid alone and doesn't go round, and
+  otherwise have no width. If it's valid alone both ways it's refused, unless they all lie along poles.
+- A height isn't rounded, so it has to be exactly 0. Any number after it counts as a height too.
+- A mended edge of 180° or more gains a vertex wherever it passes longitude -60° or 60°.
+- A mended feature, or a lone geometry, gets the narrowest box as `bbox`, in the old one's place or else
+  last. Any other `bbox` on that geometry is dropped. So is the collection's, if anything was mended.
+- A refused geometry is kept as written, and so are its feature's members. It gets one line on standard
+  error, and the run exits with 4. A lone Feature or geometry is feature 1.
+- Messages give places in degrees, rounded and wrapped, but a position that's out of range or has a
+  height is quoted as it's written.
