@@ -93,6 +93,21 @@ test "a bare edge's refusal names it, and offers a direction or a pole" with sce
   })
 }
 
+test "a hole's bare edge is refused in the same words" with scenarios {
+  input = one_polygon(
+    `"outer":[[-180000000,-90000000,"east"],[180000000,-90000000],[180000000,90000000,"west"],`
+      + `[-180000000,90000000]],"holes":[[[-180000000,20000000],[180000000,20000000],`
+      + `[180000000,10000000],[60000000,5000000],[-60000000,5000000]]]`
+  )
+  with_tool(() => {
+    expect refusal("split", input)
+      == "shape 1: polygon 1: the edge [-180000000,20000000] to [180000000,20000000] of hole 1 can "
+        + "be read two ways; if it goes right across the map, give its direction, as in "
+        + `[-180000000,20000000,"east"], and if the ring is a cap, give "pole":"north" or `
+        + `"pole":"south"`
+  })
+}
+
 test "each refusal names the ring at fault, and says why" with scenarios {
   square = `"outer":[[0,0],[9,0],[9,9],[0,9]]`
   cases: List<(Text, Str)> = [

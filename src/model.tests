@@ -214,6 +214,18 @@ pub fn held_poles(ring: [Vertex], slices: [Int]) -> List<Pole> {
   })
 }
 
+// The ground of a polygon that names no pole, or none if it has to be refused. `pole` is as for
+// `enclosed`.
+fn undoubted_ground(polygon: Polygon, pole: Pole?, slices: [Int]) -> List<Cell>? {
+  for ring in rings_of(polygon) {
+    if turns(lines(ring)) == 0 { continue }
+    side = try (pole else likely_pole(lines(ring)))
+    if has_second_reading(ring, side, slices) { return none }
+  }
+
+  enclosed(rings_of(polygon).map(ring => lines(ring)), pole, slices)
+}
+
 // The ground that a polygon covers, or none if it has to be refused.
 pub fn ground(polygon: Polygon, slices: [Int]) -> List<Cell>? {
   rings = rings_of(polygon).map(ring => lines(ring))
@@ -222,8 +234,11 @@ pub fn ground(polygon: Polygon, slices: [Int]) -> List<Cell>? {
   if rings.any(ring => turns(ring).abs() > most_turns or has_spike(ring)) { return none }
   if rings_of(polygon).any(ring => has_ambiguous_edge(ring)) { return none }
   if turns(rings[0]) == 0 {
-    if polygon.pole is some(pole) and not held.has(pole) { return none }
-    return enclosed(rings, if held is [only] { only } else { polygon.pole }, slices)
+    if polygon.pole is some(pole) {
+      return if held.has(pole) { enclosed(rings, pole, slices) } else { none }
+    }
+
+    return undoubted_ground(polygon, if held is [only] { only } else { none }, slices)
   }
 
   if polygon.pole is some(pole) { return enclosed(rings, pole, slices) }
@@ -235,7 +250,7 @@ pub fn ground(polygon: Polygon, slices: [Int]) -> List<Cell>? {
     likely_pole(rings[0])
   }
 
-  if has_second_reading(polygon.outer, pole, slices) { none } else { enclosed(rings, pole, slices) }
+  undoubted_ground(polygon, pole, slices)
 }
 
 // The same for a piece. It's none if a hole is outside the piece.

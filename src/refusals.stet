@@ -24,7 +24,7 @@ pub type Refusal =
   | half_world(RingName, AmbiguousEdge)
   | too_many_turns(RingName, Int)
   | spike_on_seam(RingName, Position)
-  | bare_edge(Edge)
+  | bare_edge(RingName, Edge)
   | even_halves(RingName)
   | pole_not_circled
   | only_hole_circles(RingName)
@@ -52,9 +52,9 @@ pub Refusal is Shown {
         "{ring} goes round the world {turns} times, so it crosses itself"
       :spike_on_seam(ring, tip) => "{ring} doubles back along the seam at {tip}; "
         + "if the edge from there is meant to go right round the world, it needs a direction"
-      :bare_edge(edge) => {
+      :bare_edge(ring, edge) => {
         way = if edge.from.lon < edge.to.lon { "east" } else { "west" }
-        "the edge {edge.from} to {edge.to} of the outer ring can be read two ways; "
+        "the edge {edge.from} to {edge.to} of {ring} can be read two ways; "
           + "if it goes right across the map, give its direction, "
           + "as in [{edge.from.lon},{edge.from.lat},\"{way}\"], "
           + `and if the ring is a cap, give "pole":"north" or "pole":"south"`

@@ -41,7 +41,7 @@ spec fn has_no_clue(outer: Ring, holes: [Ring], given: Pole?) -> Bool {
 }
 
 // The cap that a ring which goes round has by its shape alone. It's none if there's a tie.
-fn likely_cap(ring: Ring) -> Cap? {
+pub fn likely_cap(ring: Ring) -> Cap? {
   if Pole.all.filter(each => ring.touches(each)) is [pole] { return Cap { pole, reason: :touched } }
 
   (north, south) = (ring.doubled_cap_area(:north), ring.doubled_cap_area(:south))

@@ -33,12 +33,22 @@ test "every quadrilateral between the poles is judged as the model says" {
   check_all(all_rings(points, 4).map(outer => Polygon { outer, pole }))
 }
 
-test "every quadrilateral with a bare edge is judged as the model says" {
+fn quadrilaterals_with_a_bare_edge(lon: Int) -> List<List<Vertex>> {
   lats = in_degrees([-90, 10, 30, 90])
-  lon = each(-180, 180) * degree
   bare_edges = lattice([lon], lats).flat_map(from => lattice([-lon], lats).map(to => [from, to]))
   rests = all_rings(lattice(in_degrees([-180, -60, 60, 180]), lats), 2)
-  check_all(bare_edges.flat_map(edge => rests.map(rest => Polygon { outer: rest + edge })))
+  bare_edges.flat_map(edge => rests.map(rest => rest + edge))
+}
+
+test "every quadrilateral with a bare edge is judged as the model says" {
+  check_all(quadrilaterals_with_a_bare_edge(each(-180, 180) * degree)
+    .map(outer => Polygon { outer }))
+}
+
+test "every four-sided hole with a bare edge is judged as the model says, in a mask or a cap" {
+  around = polygon(each(world, "-180 -20 east"))
+  check_all(quadrilaterals_with_a_bare_edge(180 * degree)
+    .map(hole => Polygon { ..around, holes: [hole] }))
 }
 
 test "every triangle with directions is judged as the model says" {

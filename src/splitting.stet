@@ -54,28 +54,41 @@ fn encloses_ground_without_circling(take ring: Ring) -> Bool {
 
 // Refuses a ring that goes round the world, if its bare edges let it be other ground too. One that
 // lies along the pole inside bounds the same ground either way.
-fn refuse_second_reading(outer: Ring, inside: Pole?) {
-  bare = outer.edges.first_where(edge => {
+fn refuse_second_reading(ring: Ring, name: RingName, inside: Pole?) {
+  bare = ring.edges.first_where(edge => {
     edge.is_bare() and not (inside is some(pole) and edge.lies_along(pole))
   }) else return
 
-  if encloses_ground_without_circling(outer.with_bare_edges_across()) {
-    fail Refusal.bare_edge(bare)
+  if encloses_ground_without_circling(ring.with_bare_edges_across()) {
+    fail Refusal.bare_edge(name, bare)
   }
 }
 
-spec fn has_second_reading(region: Region) -> Bool {
-  region.cap is some(cap)
-    and region.rings is [outer, ..]
-    and (any edge in outer.edges { edge.is_bare() and not edge.lies_along(cap.pole) })
-    and encloses_ground_without_circling(outer.with_bare_edges_across())
+spec fn has_second_reading(ring: Ring, inside: Pole?) -> Bool {
+  inside is some(pole)
+    and (any edge in ring.edges { edge.is_bare() and not edge.lies_along(pole) })
+    and encloses_ground_without_circling(ring.with_bare_edges_across())
+}
+
+spec fn is_in_doubt(region: Region) -> Bool {
+  any i, ring in region.rings {
+    region.poles.get(i) is some(inside) and has_second_reading(ring, inside)
+  }
+}
+
+fn refuse_second_readings(region: Region) {
+  claim fails == is_in_doubt(region)
+
+  for index, ring in region.rings {
+    if region.poles[index] is some(pole) { refuse_second_reading(ring, RingName.at(index), pole) }
+  }
 }
 
 pub fn split(polygon: Polygon) -> Split {
   claim (fails Refusal.half_world(_, _)) == regions.has_ambiguous_edge(polygon)
   claim if succeeds { result.region == Region(polygon) }
-  claim if succeeds and polygon.pole is none { not has_second_reading(result.region) }
-  claim if fails Refusal.bare_edge(_) { polygon.pole is none }
+  claim if succeeds and polygon.pole is none { not is_in_doubt(result.region) }
+  claim if fails Refusal.bare_edge(_, _) { polygon.pole is none }
 
   // This holds because it's checked on every call.
   claim if succeeds {
@@ -83,17 +96,17 @@ pub fn split(polygon: Polygon) -> Split {
   }
 
   region = Region(polygon) catch refusal {
-    // That message offers only a pole, which would turn a band into a cap.
-    if refusal is :even_halves(:outer) {
-      refuse_second_reading(regions.unwrap(polygon.outer, :outer), none)
+    // Neither message offers a direction, which may be all that the ring lacks.
+    if polygon.pole is none and refusal is :even_halves(name) | :only_hole_circles(name) {
+      vertices = if name is :hole(number) { polygon.holes[number - 1] } else { polygon.outer }
+      ring = regions.unwrap(vertices, name)
+      refuse_second_reading(ring, name, regions.likely_cap(ring)?.pole)
     }
 
     fail refusal
   }
 
-  if polygon.pole is none and region.cap is some(cap) {
-    refuse_second_reading(region.rings[0], cap.pole)
-  }
+  if polygon.pole is none { refuse_second_readings(region) }
 
   var found = faces_of(region).map(face => Piece.of_face(face))
   if found.is_empty() { fail Refusal.only_holes }

@@ -159,7 +159,7 @@ test "a band whose straight side has no direction isn't taken for a cap" {
 const tapered_band: Str = "-180 20, 180 20, 180 10, 60 5, -60 5"
 
 test "a band that tapers isn't taken for a cap" {
-  expect pieces_of(tapered_band) fails :bare_edge(_)
+  expect pieces_of(tapered_band) fails :bare_edge(:outer, _)
 }
 
 test "a direction makes it a band, and a pole makes it a cap" {
@@ -183,7 +183,7 @@ test "a bare edge is blamed before whatever is wrong with the cap that it would 
     "-180 -90 east, 180 -90, 180 90, -180 90",       // It would have no area.
     "-180 5, 180 5, 60 20, -60 20; 0 9, 5 15, 9 9",  // The hole would be outside it.
   )
-  expect pieces_of(text) fails :bare_edge(_)
+  expect pieces_of(text) fails :bare_edge(:outer, _)
 }
 
 test "a pole may be named just if the ring holds it, and changes nothing" {
@@ -213,4 +213,23 @@ test "holes that go round still have to lie inside the outer ring, and outside e
   expect pieces_of("{world}; 0 -60 east; 0 -70 east") fails :misplaced_hole(_)
   expect pieces_of("{world}; 0 -60 east; 0 -80, 9 -80, 0 -70") fails :misplaced_hole(_)
   expect around(:north, "{world}; 0 80 east; 0 -60 east") fails :misplaced_hole(_)
+}
+
+test "a hole that tapers isn't taken for a cap, whatever the outer ring" {
+  outer: Str = each(world, "0 -30 east", "-180 -30 east, 180 -30, 180 30 west, -180 30")
+  hole: Str = each(tapered_band, "-180 10, 180 10, 60 -5, -60 -5")  // This is half the world.
+  expect pieces_of("{outer}; 0 -20, 9 -20, 0 -15; {hole}") fails :bare_edge(:hole(2), _)
+}
+
+test "a direction makes that hole a band, and a pole makes it a cap" {
+  expect pieces.doubled_area(pieces_of("{world}; -180 20 east, 180 20, 180 10, 60 5, -60 5"))
+    == doubled(360 * 180 - 4200)
+  expect pieces.doubled_area(around(:north, "{world}; {tapered_band}"))
+    == doubled(360 * 180 - 29_400)
+}
+
+test "a hole's bare edge isn't blamed if it lies along the hole's own pole" {
+  antarctica = "-180 -70, -60 -65, 60 -75, 180 -70, 180 -90, -180 -90"
+  expect pieces.doubled_area(pieces_of("{world}; {antarctica}")) == doubled(360 * 180 - 7200)
+  expect pieces_of("{pacific}; {antarctica}") fails :only_hole_circles(:hole(1))
 }
