@@ -108,6 +108,17 @@ test "a hole's bare edge is refused in the same words" with scenarios {
   })
 }
 
+test "an ocean whose north edge is bare isn't drawn as Antarctica" with scenarios {
+  input = one_polygon(
+    `"outer":[[-180000000,-90000000,"east"],[180000000,-90000000],[180000000,90000000],`
+      + `[-180000000,90000000]],"holes":[[[-150000000,-75000000],[140000000,-66000000],`
+      + `[20000000,-70000000],[-60000000,-63000000]]]`
+  )
+  with_tool(() => {
+    expect refusal("split", input).contains(`give its direction, as in [180000000,90000000,"west"]`)
+  })
+}
+
 test "each refusal names the ring at fault, and says why" with scenarios {
   square = `"outer":[[0,0],[9,0],[9,9],[0,9]]`
   cases: List<(Text, Str)> = [

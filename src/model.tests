@@ -205,9 +205,11 @@ fn has_second_reading(ring: [Vertex], pole: Pole, slices: [Int]) -> Bool {
 }
 
 // The poles whose whole length the inside of a ring borders, if it doesn't go round the world.
-pub fn held_poles(ring: [Vertex], slices: [Int]) -> List<Pole> {
-  if turns(lines(ring)) != 0 { return [] }
-  inside = enclosed([lines(ring)], none, slices) else return []
+pub fn held_poles(ring: [Vertex], slices: [Int]) -> List<Pole> { held_by(lines(ring), slices) }
+
+fn held_by(ring: [Line], slices: [Int]) -> List<Pole> {
+  if turns(ring) != 0 { return [] }
+  inside = enclosed([copy ring], none, slices) else return []
   Pole.all.filter(pole => {
     beside = inside.filter(cell => [cell.floor, cell.ceiling].has(cells.parallel(pole.lat)))
     beside.sum(cell => cell.east - cell.west) == world
@@ -244,6 +246,9 @@ pub fn ground(polygon: Polygon, slices: [Int]) -> List<Cell>? {
   if polygon.pole is some(pole) { return enclosed(rings, pole, slices) }
 
   pole = try if rings[1..].any(hole => turns(hole) != 0) {
+    across = lines_across(polygon.outer)
+    if not has_spike(across) and held_by(across, slices).size == 2 { return none }
+
     // A hole that goes round too fits on just one side.
     Pole.all.first_where(side => enclosed(rings, side, slices) is not none)
   } else {

@@ -90,3 +90,13 @@ test "masks and slit caps with holes that go round are split and joined as the m
     if checked_split(candidate) is not none { polygon = candidate }
   }
 }
+
+test "any ring that a flat map writes is judged as the model says, with a hole that goes round" (
+  seed: u64,
+) {
+  var grower = Grower { rng: random.new(seed), canvas: Canvas { step: each(1, 15 * degree) } }
+  for _ in 0..40 {
+    outer = grower.flat_map_ring()
+    _ = checked_split(grower.pierced(Polygon { outer }))
+  }
+}

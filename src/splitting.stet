@@ -70,8 +70,19 @@ spec fn has_second_reading(ring: Ring, inside: Pole?) -> Bool {
     and encloses_ground_without_circling(ring.with_bare_edges_across())
 }
 
+// A hole that goes round may cut the other pole out of a mask than it does out of a cap.
+spec fn may_be_a_pierced_mask(region: Region) -> Bool {
+  region.cap is not none
+    and region.rings is [outer, ..]
+    and (any hole in region.rings[1..] { hole.turns() != 0 })
+    and (any edge in outer.edges { edge.is_bare() })
+    and outer.with_bare_edges_across().holds(:north)
+    and outer.with_bare_edges_across().holds(:south)
+    and encloses_ground_without_circling(outer.with_bare_edges_across())
+}
+
 spec fn is_in_doubt(region: Region) -> Bool {
-  any i, ring in region.rings {
+  may_be_a_pierced_mask(region) or any i, ring in region.rings {
     region.poles.get(i) is some(inside) and has_second_reading(ring, inside)
   }
 }
@@ -81,6 +92,13 @@ fn refuse_second_readings(region: Region) {
 
   for index, ring in region.rings {
     if region.poles[index] is some(pole) { refuse_second_reading(ring, RingName.at(index), pole) }
+  }
+
+  if region.cap is not none and region.rings[1..].any(hole => hole.turns() != 0) {
+    across = region.rings[0].with_bare_edges_across()
+    if across.holds(:north) and across.holds(:south) {
+      refuse_second_reading(region.rings[0], :outer, none)
+    }
   }
 }
 

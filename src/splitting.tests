@@ -233,3 +233,14 @@ test "a hole's bare edge isn't blamed if it lies along the hole's own pole" {
   expect pieces.doubled_area(pieces_of("{world}; {antarctica}")) == doubled(360 * 180 - 7200)
   expect pieces_of("{pacific}; {antarctica}") fails :only_hole_circles(:hole(1))
 }
+
+test "a mask with one bare edge isn't taken for a cap, if a hole goes round" {
+  mask = "-180 -90 east, 180 -90, 180 90, -180 90"
+  expect pieces_of("{mask}; 180 -70 east") fails :bare_edge(:outer, _)
+  expect around(:north, "{mask}; 180 -70 east") == [piece("-180 -90, 180 -90, 180 -70, -180 -70")]
+}
+
+test "a cap with a bare edge along its pole may still have a hole that goes round" {
+  expect pieces_of("-180 60 east, 180 60, 180 90, -180 90; 180 70 east")
+    == [piece("-180 60, 180 60, 180 70, -180 70")]
+}
