@@ -1,0 +1,50 @@
+// Converts between decimal degrees, as GeoJSON writes them, and the grid's millionths.
+import decimal
+import ./grid { Longitude, degree, full_turn, half_turn }
+import ./plane { Fraction }
+
+// GeoJSON's longitudes may go on past the seam, as far as this.
+pub type Angle = Int where -full_turn <= it <= full_turn
+
+// Rounds a JSON number to millionths, ties to even. Returns none if it's then beyond ±360°.
+pub fn read(number: Str) -> Angle? {
+  written = decimal.split(number) else panic("a JSON number is a decimal")
+  (digits, scale) = written.significant()
+
+  // How many of the digits are whole millionths. An Angle has at most nine.
+  kept = digits.size + scale + 6
+  if kept < 0 { return 0 }
+  if kept > 9 { return none }
+
+  padded = digits.pad_end(kept, '0')
+  var millionths = 0
+  for digit in padded.bytes[..kept] { millionths = millionths * 10 + Int(digit - '0') }
+
+  // The digits don't end in a zero, so only "5" itself is a tie.
+  rest = padded[kept..]
+  if rest > "5" or (rest == "5" and millionths % 2 == 1) { millionths += 1 }
+  Angle.of(if written.is_negative { -millionths } else { millionths })
+}
+
+pub fn wrap(angle: Angle) -> Longitude {
+  claim (result - angle) % 360_000_000 == 0
+
+  // So wrapping neither makes a bare edge nor hides one.
+  claim if angle.abs() <= 180_000_000 { result == angle } else { result.abs() < 180_000_000 }
+
+  if angle.abs() <= half_turn { angle } else { angle - angle.sign() * full_turn }
+}
+
+// A reader's 64-bit floats keep this many decimal places of any angle.
+const places = 12
+const units_per_degree = 1_000_000_000_000
+
+fn text(angle: Fraction) -> Text {
+  units = angle.numerator.mul_div(units_per_degree / degree, angle.denominator, :half_even)
+    else panic("an angle is small")
+  decimal.text(units, places).without_trailing_zeros()
+}
+
+pub fn whole_text(angle: Int) -> Text { text(Fraction.whole(angle)) }
+
+pub fn position_text(lon: Longitude, lat: Fraction) -> Text { "[{whole_text(lon)},{text(lat)}]" }
