@@ -1,4 +1,5 @@
 // The reasons why a polygon can't be split, or pieces can't be joined, in the user's words.
+import ./degrees
 import ./grid { Position }
 import ./plane { Point }
 import ./rings { AmbiguousEdge, Edge }
@@ -33,48 +34,92 @@ pub type Refusal =
   | misplaced_hole(Tangle)
   | only_holes
 
-fn describe(tangle: Tangle) -> Text {
-  match tangle {
-    :crossing(a, b) => "the edge {a.from} to {a.to} crosses the edge {b.from} to {b.to}"
-    :crossing_on_seam(point) => "two edges go through {point}"
-    :overlap(point) => "two edges run along each other from {point}"
-    :inside_out(point) => "there's no clear inside near {point}"
+// What the user wrote. A message uses its units, and offers only what it can express.
+pub type Format = shapes | geojson
+
+fn Format.point(self, point: Point) -> Text {
+  match self {
+    :shapes => point.text()
+    :geojson => degrees.position_text(point.lon, point.lat)
   }
 }
 
-pub Refusal is Shown {
-  fn text(self) -> Text {
-    match self {
-      :half_world(ring, edge) =>
-        "the edge {edge.from} to {edge.to} of {ring} spans exactly half the world; "
-          + "give its direction, as in [{edge.from.lon},{edge.from.lat},\"east\"]"
-      :too_many_turns(ring, turns) =>
-        "{ring} goes round the world {turns} times, so it crosses itself"
-      :spike_on_seam(ring, tip) => "{ring} doubles back along the seam at {tip}; "
-        + "if the edge from there is meant to go right round the world, it needs a direction"
-      :bare_edge(ring, edge) => {
-        way = if edge.from.lon < edge.to.lon { "east" } else { "west" }
-        "the edge {edge.from} to {edge.to} of {ring} can be read two ways; "
-          + "if it goes right across the map, give its direction, "
-          + "as in [{edge.from.lon},{edge.from.lat},\"{way}\"], "
-          + `and if the ring is a cap, give "pole":"north" or "pole":"south"`
-      }
-      :even_halves(:outer) => "the outer ring divides the world into equal halves; "
-        + `say which is inside, with "pole":"north" or "pole":"south"`
-      :even_halves(hole) => "{hole} divides the world into equal halves; "
-        + `say which it cuts out, with "pole":"north" or "pole":"south"`
-      :pole_not_circled => "a pole is given, but the outer ring doesn't go round the world, "
-        + "or run all along that pole"
-      :only_hole_circles(ring) => "{ring} goes round the world, but the outer ring doesn't"
-      :no_area(ring) => "{ring} has no area, so it's flat or crosses itself; "
-        + "an edge that's meant to go the long way, or right round the world, needs a direction"
-      :tangled_ring(ring, tangle) => "{ring} crosses or overlaps itself: {describe(tangle)}"
-      :misplaced_hole(tangle) =>
-        "each hole has to lie inside the outer ring and outside the other holes, "
-          + "but {describe(tangle)}"
-      :only_holes => "the holes leave no area"
-    }
+fn Format.edge(self, from: Point, to: Point) -> Text { "the edge {@point(from)} to {@point(to)}" }
+
+fn describe(tangle: Tangle, format: Format) -> Text {
+  match tangle {
+    :crossing(a, b) => "{format.edge(a.from, a.to)} crosses {format.edge(b.from, b.to)}"
+    :crossing_on_seam(point) => "two edges go through {format.point(point)}"
+    :overlap(point) => "two edges run along each other from {format.point(point)}"
+    :inside_out(point) => "there's no clear inside near {format.point(point)}"
   }
+}
+
+fn Refusal.fault(self, format: Format) -> Text {
+  match self {
+    :half_world(ring, edge) =>
+      "{format.edge(Point.at(edge.from), Point.at(edge.to))} of {ring} spans exactly half the world"
+    :too_many_turns(ring, turns) =>
+      "{ring} goes round the world {turns} times, so it crosses itself"
+    :spike_on_seam(ring, tip) =>
+      "{ring} doubles back along the seam at {format.point(Point.at(tip))}"
+    :bare_edge(ring, edge) =>
+      "{format.edge(Point.at(edge.from), Point.at(edge.to))} of {ring} can be read two ways"
+    :even_halves(ring) => "{ring} divides the world into equal halves"
+    :pole_not_circled => "a pole is given, but the outer ring doesn't go round the world, "
+      + "or run all along that pole"
+    :only_hole_circles(ring) => "{ring} goes round the world, but the outer ring doesn't"
+    :no_area(ring) => "{ring} has no area, so it's flat or crosses itself"
+    :tangled_ring(ring, tangle) => "{ring} crosses or overlaps itself: {describe(tangle, format)}"
+    :misplaced_hole(tangle) =>
+      "each hole has to lie inside the outer ring and outside the other holes, "
+        + "but {describe(tangle, format)}"
+    :only_holes => "the holes leave no area"
+  }
+}
+
+fn Refusal.remedy_in_shapes(self) -> Text? {
+  match self {
+    :half_world(_, edge) => "give its direction, as in [{edge.from.lon},{edge.from.lat},\"east\"]"
+    :spike_on_seam(_, _) =>
+      "if the edge from there is meant to go right round the world, it needs a direction"
+    :bare_edge(_, edge) => {
+      way = if edge.from.lon < edge.to.lon { "east" } else { "west" }
+      "if it goes right across the map, give its direction, "
+        + "as in [{edge.from.lon},{edge.from.lat},\"{way}\"], "
+        + `and if the ring is a cap, give "pole":"north" or "pole":"south"`
+    }
+    :even_halves(:outer) => `say which is inside, with "pole":"north" or "pole":"south"`
+    :even_halves(_) => `say which it cuts out, with "pole":"north" or "pole":"south"`
+    :no_area(_) =>
+      "an edge that's meant to go the long way, or right round the world, needs a direction"
+    else => none
+  }
+}
+
+fn Refusal.remedy_in_geojson(self) -> Text? {
+  match self {
+    :half_world(_, _) => "add a vertex along it, to show which way it goes"
+    :spike_on_seam(_, _) => "if the edge from there is meant to go right round the world, "
+      + "add a vertex every 120° along it"
+    :bare_edge(_, _) => "if it goes right across the map, add a vertex every 120° along it, "
+      + "and if it has no width, give both its ends the same longitude"
+    :even_halves(_) =>
+      "to say which it encloses, add vertices that take it along the seam to latitude 90 or -90, "
+        + "and back"
+    :no_area(_) => "if an edge is meant to go the long way, or right round the world, "
+      + "add a vertex every 120° along it"
+    else => none
+  }
+}
+
+pub fn Refusal.message(self, format: Format) -> Text {
+  remedy = match format {
+    :shapes => @remedy_in_shapes()
+    :geojson => @remedy_in_geojson()
+  }
+
+  if remedy is some(offered) { "{@fault(format)}; {offered}" } else { @fault(format) }
 }
 
 pub type JoinRefusal = bad_piece(number: Int, Refusal) | overlapping(Tangle) | unmatched_cut(Point)
@@ -83,9 +128,8 @@ pub JoinRefusal is Shown {
   fn text(self) -> Text {
     match self {
       :bad_piece(number, :no_area(ring)) => "piece {number}: {ring} has no area"
-      :bad_piece(number, refusal) => "piece {number}: {refusal}"
-      :overlapping(tangle) =>
-        "pieces may only share edges at the seam, and may not overlap, but {describe(tangle)}"
+      :bad_piece(number, refusal) => "piece {number}: {refusal.message(:shapes)}"
+      :overlapping(tangle) => "pieces may only share edges at the seam, and may not overlap, but {describe(tangle, :shapes)}"
       :unmatched_cut(point) =>
         "the cut at {point} doesn't continue in a straight edge across the seam"
     }

@@ -4,6 +4,7 @@ import ./bounds { Bounds }
 import ./grid { Polygon }
 import ./joining
 import ./pieces { Piece }
+import ./refusals { Format, Refusal }
 import ./regions
 import ./splitting { Split }
 
@@ -17,13 +18,17 @@ pub data PiecedShape { name: Text?, pieces: List<NumberedPiece>, area: Text? }
 // Says which polygon is at fault, and why.
 pub data Refused { message: Text }
 
+pub fn Refused.of_polygon(index: Int, refusal: Refusal, format: Format) -> Refused {
+  Refused { message: "polygon {index + 1}: {refusal.message(format)}" }
+}
+
 spec fn holds_all(box: Bounds, polygons: [Split]) -> Bool {
   every polygon in polygons {
     every piece in polygon.pieces { box.holds(piece) }
   }
 }
 
-pub fn Shape.split(self) -> SplitShape {
+pub fn Shape.split(self, format: Format = :shapes) -> SplitShape {
   claim if any polygon in @polygons { regions.has_ambiguous_edge(polygon) } { fails }
 
   // No polygon is left out, and the box is the tightest one around them all.
@@ -42,7 +47,7 @@ pub fn Shape.split(self) -> SplitShape {
   var polygons = List<Split>()
   for index, polygon in @polygons {
     polygons.push(splitting.split(polygon) catch refusal {
-      fail Refused { message: "polygon {index + 1}: {refusal}" }
+      fail Refused.of_polygon(index, refusal, format)
     })
   }
 
