@@ -117,3 +117,12 @@ pub fn Grower.edited(edit self, take polygon: Polygon) -> Polygon {
 
   polygon
 }
+
+// Leaves out what GeoJSON can't express.
+pub fn undirected(polygon: Polygon) -> Polygon {
+  all = ([polygon.outer] + polygon.holes).map(ring => ring.map(vertex => Vertex {
+    position: vertex.position,
+  }))
+
+  Polygon { outer: all[0], holes: copy all[1..] }
+}

@@ -258,6 +258,32 @@ pub fn ground(polygon: Polygon, slices: [Int]) -> List<Cell>? {
   undoubted_ground(polygon, pole, slices)
 }
 
+fn is_valid_alone(ring: [Line], slices: [Int]) -> Bool {
+  turns(ring).abs() <= 1 and not has_spike(ring) and enclosed([copy ring], none, slices) is not none
+}
+
+// A ring of GeoJSON's, with the directions that it's taken to mean. It's none if that's in doubt.
+fn as_meant(ring: [Vertex], slices: [Int]) -> List<Vertex>? {
+  across = lines_across(ring)
+  if turns(across) != 0 or not is_valid_alone(across, slices) { return copy ring }
+
+  var meant = copy ring[..across.size]
+  for i, line in across {
+    if (line.x2 - line.x1).abs() != world { continue }
+    if (line.y1 + line.y2).abs() != 2 * top and is_valid_alone(lines(ring), slices) { return none }
+    meant[i].direction = if line.x1 < line.x2 { :east } else { :west }
+  }
+
+  meant
+}
+
+// The same as `ground`, for a polygon of GeoJSON's.
+pub fn mended_ground(polygon: Polygon, slices: [Int]) -> List<Cell>? {
+  var rings = List<List<Vertex>>()
+  for ring in rings_of(polygon) { rings.push(try as_meant(ring, slices)) }
+  ground(Polygon { outer: rings[0], holes: copy rings[1..] }, slices)
+}
+
 // The same for a piece. It's none if a hole is outside the piece.
 pub fn drawn_ground(piece: Piece, slices: [Int]) -> List<Cell>? {
   enclosed(([piece.outer] + piece.holes).map(ring => flat_lines(ring)), none, slices)

@@ -33,7 +33,7 @@ test "every quadrilateral between the poles is judged as the model says" {
   check_all(all_rings(points, 4).map(outer => Polygon { outer, pole }))
 }
 
-fn quadrilaterals_with_a_bare_edge(lon: Int) -> List<List<Vertex>> {
+pub fn quadrilaterals_with_a_bare_edge(lon: Int) -> List<List<Vertex>> {
   lats = in_degrees([-90, 10, 30, 90])
   bare_edges = lattice([lon], lats).flat_map(from => lattice([-lon], lats).map(to => [from, to]))
   rests = all_rings(lattice(in_degrees([-180, -60, 60, 180]), lats), 2)

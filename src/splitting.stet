@@ -4,7 +4,7 @@ import ./grid { Pole, Polygon }
 import ./pieces { Piece }
 import ./plane { Segment }
 import ./refusals { Refusal, RingName }
-import ./regions { Region }
+import ./regions { Cap, Region }
 import ./rings { Ring }
 import ./seam
 import ./sweep
@@ -45,11 +45,16 @@ fn faces_of(region: Region) -> List<List<Segment>> {
   }
 }
 
-// Whether the ring would be accepted alone, as one that doesn't go round the world.
-fn encloses_ground_without_circling(take ring: Ring) -> Bool {
-  if ring.turns() != 0 or ring.spike_on_seam() is not none { return false }
-  _ = faces_of(Region { rings: [ring], poles: [none], cap: none }) catch _ { return false }
+// Whether the ring has a clear inside, as a polygon with no holes and no `pole`.
+pub fn is_valid_alone(take ring: Ring) -> Bool {
+  if ring.turns().abs() > 1 or ring.spike_on_seam() is not none { return false }
+  cap: Cap? = if ring.turns() == 0 { none } else { regions.likely_cap(ring) else return false }
+  _ = faces_of(Region { rings: [ring], poles: [cap?.pole], cap }) catch _ { return false }
   true
+}
+
+pub fn encloses_ground_without_circling(take ring: Ring) -> Bool {
+  ring.turns() == 0 and is_valid_alone(ring)
 }
 
 // Refuses a ring that goes round the world, if its bare edges let it be other ground too. One that
