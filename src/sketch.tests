@@ -43,3 +43,7 @@ pub fn piece(text: Str) -> Piece {
   all = text.split(';').map(part => outline(part))
   Piece { outer: all[0], holes: copy all[1..] }
 }
+
+pub fn geometry(kind: Str, coordinates: Str) -> Text {
+  `{"type":"` + kind + `","coordinates":` + coordinates + "}"
+}
