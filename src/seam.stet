@@ -12,7 +12,7 @@ fn start_longitude(edge: Edge) -> Longitude {
 }
 
 // The edge's latitude once it has gone this far east or west.
-fn latitude_after(edge: Edge, distance: Int) -> Fraction {
+pub fn latitude_after(edge: Edge, distance: Int) -> Fraction {
   width = edge.span.abs()
   Fraction(edge.from.lat * (width - distance) + edge.to.lat * distance, width)
 }
