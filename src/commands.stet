@@ -1,7 +1,9 @@
 // Each command, from the bytes that it reads to the text that it prints.
 import printf
 import ./explaining
+import ./fixing { Output }
 import ./geojson
+import ./geometries
 import ./reading
 import ./shapes { Refused, Shape, SplitShape }
 import ./writing
@@ -41,3 +43,5 @@ pub fn join(input: [u8]) -> Text {
 
   writing.whole_shapes(done)
 }
+
+pub fn fix(input: [u8]) -> Output { fixing.fix(geometries.parse(input).root()) }

@@ -4,14 +4,16 @@ import io
 import json
 import system
 import ./commands
+import ./fixing { Output }
 import ./shapes { Refused }
 
-// Splits map shapes at the date line, and joins them again. Shapes are JSON, in whole millionths of
-// a degree, and are read from standard input if no file is named.
+// Splits map shapes at the date line, and joins them again. `fix` reads GeoJSON, and the others
+// read JSON in whole millionths of a degree. Each reads standard input if no file is named.
 type Command =
+  | fix(Input)  // mend the GeoJSON geometries that a flat map draws wrongly, and keep the rest
   | split(SplitOptions)  // cut shapes into pieces that a flat map can draw
-  | explain(Input)       // say why a flat map draws shapes wrongly, and how they're split
-  | join(Input)          // put the pieces that split printed together again
+  | explain(Input)  // say why a flat map draws shapes wrongly, and how they're split
+  | join(Input)  // put the pieces that split printed together again
 
 data Input { file: cli.FileOrDash? }
 
@@ -26,13 +28,16 @@ Input is cli.Cli { file as "FILE" }
 
 fn read(file: cli.FileOrDash?) -> List<u8> { io.reader_or_stdin(file?.path()).read_all() }
 
-fn run(command: Command) -> Text {
-  match command {
+fn run(command: Command) -> Output {
+  text = match command {
+    :fix(options) => return commands.fix(read(options.file))
     :split(options) if options.geojson => commands.split_to_geojson(read(options.file))
     :split(options) => commands.split(read(options.file))
     :explain(options) => commands.explain(read(options.file))
     :join(options) => commands.join(read(options.file))
   }
+
+  Output { text }
 }
 
 fn report(exit_code: u8, message: Str) -> u8 {
@@ -54,6 +59,12 @@ fn main() -> u8 {
     }
   }
 
-  io.with_stdout(add => add(output)) catch e { return report(3, "the output is incomplete: {e}") }
-  0
+  var exit_code: u8 = 0
+  for refusal in output.refusals { exit_code = report(4, refusal) }
+
+  io.with_stdout(add => add(output.text)) catch e {
+    return report(3, "the output is incomplete: {e}")
+  }
+
+  exit_code
 }

@@ -1,6 +1,7 @@
 // These tests run the real main on a simulated machine.
 import tasks
 import server/scenarios { CommandResult, run_command, start_command }
+import ./sketch
 
 const wedge: Str = embed "../examples/wedge.json"
 const gallery: Str = embed "../examples/gallery.json"
@@ -318,5 +319,66 @@ test "a reader that goes away ends the tool with 141" with scenarios {
     process = start_command("split in")
     process.close_output()
     expect process.wait_for_exit(1m) == 141
+  })
+}
+
+const geojson_samples = embed "../test/fix/"
+
+fn geojson_sample(name: Str) -> Text {
+  (_, bytes) = geojson_samples.first_where(((file, _)) => file == "{name}.geojson")
+    else panic("there's no sample called {name}")
+  bytes.utf8_lossy()
+}
+
+test "fix mends what needs it and keeps the rest, and then has nothing to change" with scenarios {
+  name: Str = each("zones", "rounding", "flat_maps", "short_ways")
+  fixed = geojson_sample("{name}.fixed")
+  with_tool(() => {
+    scenarios.write_file("map.geojson", geojson_sample(name))
+    expect run_command("fix map.geojson") == CommandResult { stdout: fixed }
+    expect run_command("fix", input: fixed) == CommandResult { stdout: fixed }
+  })
+}
+
+test "fix keeps each geometry that it refuses, says why, and exits with 4" with scenarios {
+  fixed = geojson_sample("refusals.fixed")
+  input = each(geojson_sample("refusals"), fixed)
+  reasons: List<Str> = [
+    "polygon 1: the edge [0,0] to [180,0] of the outer ring spans exactly half the world; add a",
+    "polygon 1: the edge [-180,20] to [180,20] of the outer ring can be read two ways",
+    "the LineString has a longitude beyond ±180° or an edge of 180° or more",
+    "a height isn't 0, at [170,0,5]",
+    "a longitude is beyond ±360°, at [500000,0]",
+    "polygon 1: the outer ring crosses or overlaps itself",
+  ]
+  with_tool(() => {
+    result = run_command("fix", input: input)
+    expect result.exit_code == 4 and result.stdout == fixed
+    expect result.stderr.lines().size == reasons.size and not result.stderr.contains("direction")
+    for i, line in result.stderr.lines() {
+      expect line.starts_with("dateline: feature {i + 1}: {reasons[i]}")
+    }
+  })
+}
+
+test "fix prints only one message if the input isn't GeoJSON" with scenarios {
+  start = `{"type":"FeatureCollection","features":[{"type":"Feature","geometry":`
+    + sketch.geometry(each("Polygon", "MultiLineString"), "[[[170,0],[-170,0],[170,10],[170,0]]]")
+    + "},"
+  in_quotes = sketch.geometry("Polygon", `[[["1","2"],[3,4],[5,2],["1","2"]]]`)
+  cases: List<(Text, Str)> = [
+    (
+      start + `{"type":"Feature","geometry":` + in_quotes + "}]}",
+      `"features[1].geometry.coordinates[0][0][0]": must be a number`,
+    ),
+    (start + `{"type":"Feature"}]}`, `"features[1].geometry": must be an object`),
+    (start + sketch.geometry("Point", "[]") + "]}", `"features[1]": must be a Feature`),
+    (`{"type":"FeatureCollection"}`, `"features": is needed`),
+    (wedge, `"type": is needed`),
+    ("null", "the input must be an object"),
+    ("", "the input must be JSON, but is empty"),
+  ]
+  with_tool(() => {
+    for (input, message) in cases { expect refusal("fix", input) == message }
   })
 }
