@@ -382,3 +382,18 @@ test "fix prints only one message if the input isn't GeoJSON" with scenarios {
     for (input, message) in cases { expect refusal("fix", input) == message }
   })
 }
+
+test "the other commands refuse GeoJSON, and suggest fix" with scenarios {
+  input: Text = each(
+    geojson_sample("zones"),
+    sketch.geometry("Point", "[0,0]"),
+    `{"type":"Feature","properties":{"a":1,"a":2},"geometry":null}`,
+  )
+  with_tool(() => {
+    for command in ["split", "split --geojson", "explain", "join"] {
+      expect refusal(command, input)
+        == `the input is GeoJSON, which this command doesn't read; try "dateline fix"`
+      expect not refusal(command, `{"type":"Shapes","shapes":[]}`).contains("fix")
+    }
+  })
+}

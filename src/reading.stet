@@ -1,5 +1,6 @@
 // Reads the JSON input. Unknown fields are refused, so that a misspelled "holes" isn't lost.
 import json { Node }
+import ./geometries
 import ./grid {
   Direction, Latitude, Longitude, Pole, Polygon, Position, Vertex, full_turn, half_turn,
   quarter_turn,
@@ -47,11 +48,22 @@ fn shape(node: Node) -> Shape {
   }
 }
 
+fn refuse_geojson(root: Node) {
+  _ = geometries.kind_of(root) catch _ { return }
+  fail root.error(`is GeoJSON, which this command doesn't read; try "dateline fix"`)
+}
+
 fn each_shape<T: Owned>(input: [u8], read_shape: fn(Node) -> T fails json.Error) -> List<T> {
-  document = json.parse(input)
+  document = json.parse(input) catch e {
+    // `fix` would accept a repeated name, as in a feature's properties.
+    if e.cause is :duplicate_name { refuse_geojson(geometries.parse(input).root()) }
+    fail e
+  }
+
+  root = document.root()
+  refuse_geojson(root)
 
   // Left to the library, these would read "the input is needed" and "the input isn't allowed here".
-  root = document.root()
   if not root.has_value() { fail root.error("must be an object") }
   if root.get("") is not none { fail root.error("can't have a field with no name") }
 
