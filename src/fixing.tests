@@ -1,0 +1,141 @@
+// Checks what has to hold of any document that's fixed.
+import decimal
+import random { Rng }
+import ./grid { Polygon, Vertex, degree, full_turn, half_turn }
+import ./growing { Canvas, Grower, undirected }
+import ./model
+import ./plane { Point }
+import ./sketch { geometry }
+
+fn fixed(text: Str) -> Output { fix(geometries.parse(text).root()) }
+
+const wedge: Str = "[[[170,0],[-170,0],[170,10]]]"
+
+const wedge_pieces: Str =
+  "[[[[-180,0],[-170,0],[-180,5],[-180,0]]],[[[170,0],[180,0],[180,5],[170,10],[170,0]]]]"
+
+test "whatever else a document holds is kept, at each level" (sample: json.Sample) {
+  mine = `"\u00e9\ud83d":1.50E+2,"":"a \/","":`
+    + sample.tree().json()
+    + `,"copy":`
+    + geometry("Polygon", wedge)
+  before = `{MINE,"bbox":[],"type":"FeatureCollection","features":[`
+    + `{MINE,"type":"Feature","geometry":{"bbox":[],"type":"Polygon",MINE,"coordinates":`
+    + wedge
+    + `},"properties":{MINE}},{"type":"Feature","bbox":[],"geometry":null,MINE}],MINE}`
+  after = `{MINE,"type":"FeatureCollection","features":[`
+    + `{MINE,"type":"Feature","geometry":{"type":"MultiPolygon",MINE,"coordinates":`
+    + wedge_pieces
+    + `},"properties":{MINE},"bbox":[170,0,-170,10]},`
+    + `{"type":"Feature","bbox":[],"geometry":null,MINE}],MINE}`
+  expect fixed(json.pretty(before.replace("MINE", mine)))
+    == Output { text: after.replace("MINE", mine) + "\n" }
+}
+
+test "every box stays if nothing is mended" {
+  text =
+    `{"type":"FeatureCollection","bbox":[1],"features":[{"type":"Feature","bbox":[2],"geometry":`
+      + geometry("MultiLineString", wedge + `,"bbox":[3]`)
+      + "}]}\n"
+  expect fixed(text).text == text and fixed(text).refusals.size == 1
+}
+
+test "a lone feature or geometry gets its box in the old one's place, and is feature 1" {
+  expect fixed(`{"bbox":null,"type":"Polygon","coordinates":` + wedge + "}").text
+    == `{"bbox":[170,0,-170,10],"type":"MultiPolygon","coordinates":` + wedge_pieces + "}\n"
+  expect fixed(
+    `{"bbox":[0,0,0,1,1,1],"type":"Feature","geometry":` + geometry("Polygon", wedge) + "}"
+  ).text
+    == `{"bbox":[170,0,-170,10],"type":"Feature","geometry":`
+      + geometry("MultiPolygon", wedge_pieces)
+      + "}\n"
+  expect fixed(geometry("MultiPolygon", "[{wedge},[]]")).refusals[0]
+    .starts_with("feature 1: polygon 2: the outer ring has no area")
+}
+
+// An angle that rounds to this one.
+fn blurred(edit rng: Rng, angle: Int) -> Text {
+  decimal.text(angle * 1000 + rng.between(-499, 499), 9)
+}
+
+// Writes about half of the longitudes past the seam.
+fn ring_json(edit rng: Rng, ring: [Vertex]) -> Text {
+  json.raw_list(ring.map(vertex => {
+    var lon: Int = vertex.position.lon
+    if lon.abs() != half_turn and rng.chance(0.5) {
+      lon += if lon > 0 { -full_turn } else { full_turn }
+    }
+
+    "[{blurred(edit rng, lon)},{blurred(edit rng, vertex.position.lat)}]"
+  }))
+}
+
+// Reads degrees, as millionths of the grid's unit.
+fn fine(node: Node) -> i128 { node.decimal(-180_000_000_000_000, 180_000_000_000_000, 12) }
+
+fn is_nearest(printed: i128, above: i128, below: i128) -> Bool {
+  2 * (printed * below - above * 1_000_000).abs() <= below.abs()
+}
+
+// The printed ring has the exact one's points, and any others are on its edges.
+fn check_ring(printed: Node, exact: [Point]) {
+  points = printed.items().map(each => (fine(each.item(0)), fine(each.item(1))))
+  var reached = 0
+  for i, (lon, lat) in points {
+    expect (points[(i + 1) % points.size].0 - lon).abs() < half_turn * 1_000_000
+    to = exact[reached % exact.size]
+    if lon == to.lon * 1_000_000 {
+      expect is_nearest(lat, to.lat.numerator, to.lat.denominator)
+      reached += 1
+    } else {
+      (from, at) = (exact[reached - 1], lon / 1_000_000)
+      expect at.abs() == 60 * degree and (to.lon - from.lon).abs() >= half_turn
+      above = from.lat.numerator * (to.lon - at) + to.lat.numerator * (at - from.lon)
+      expect is_nearest(lat, above, to.lon - from.lon)
+    }
+  }
+
+  expect reached == exact.size + 1
+}
+
+// Returns false if the polygon is refused. Its exact pieces are compared with the model elsewhere.
+fn is_fixed(edit rng: Rng, polygon: Polygon) -> Bool {
+  coordinates = json.raw_list(model.rings_of(polygon).map(ring => ring_json(edit rng, ring)))
+  input = geometry("Polygon", coordinates) + "\n"
+  output = fixed(input)
+  expect fixed(output.text) == output
+  shape = mending.split([polygon]) catch _ {
+    expect output.text == input
+    return false
+  }
+
+  expect output.refusals.is_empty()
+  document = json.parse(output.text)
+  expect not geometries.needs_mending(document.root())
+  if output.text == input { return true }
+
+  pieces = shape.polygons[0].pieces
+  expect document.at("coordinates").items().count() == pieces.size
+  for index, piece in pieces {
+    printed = document.at("coordinates").item(index)
+    expect printed.items().count() == piece.rings().size
+    for at, ring in piece.rings() { check_ring(printed.item(at), ring) }
+  }
+
+  ground = model.mended_ground(polygon, model.meridians([polygon]))
+    else panic("this has no ground: {input}")
+  expect document.at("bbox").items().map(side => Int(fine(side)))
+    == model.box(ground).map(side => side * 1_000_000)
+  true
+}
+
+test "a fixed polygon has its pieces and box, has no long edge, and stays fixed" (seed: u64) {
+  var grower = Grower { rng: random.new(seed), canvas: Canvas { step: each(1, 15 * degree) } }
+  for round in 0..6 {
+    var grown = Polygon { outer: if round == 0 { [] } else { grower.flat_map_ring() } }
+    for _ in 0..15 {
+      candidate = undirected(grower.edited(grown))
+      if is_fixed(edit grower.rng, candidate) { grown = candidate }
+    }
+  }
+}
