@@ -1,0 +1,59 @@
+#!/usr/bin/env python3
+# Fixes large and deep GeoJSON with the built program, $PROGRAM, and checks its rounding with
+# Python's own decimals. The time limit catches work that grows with the square of the size.
+import json
+import os
+import random
+import subprocess
+from decimal import Decimal
+
+random.seed(1)
+
+
+def fix(text, exit_code=0):
+    done = subprocess.run([os.environ["PROGRAM"], "fix"], input=text, encoding="utf-8",
+                          capture_output=True, timeout=60)
+    assert done.returncode == exit_code, done.stderr[:1000]
+    return done
+
+
+def exact(text):
+    return json.loads(text, parse_float=Decimal)
+
+
+def feature(kind, coordinates):
+    return {"type": "Feature", "properties": {"name": "Île", "share": random.random()},
+            "geometry": {"type": kind, "coordinates": coordinates}}
+
+
+# Of every three features, one is kept, one is refused and one is mended.
+wedge = [[170, 0], [-170, 0], [170, 10], [170, 0]]
+kinds = [("MultiPoint", wedge), ("LineString", wedge), ("Polygon", [wedge])]
+features = [feature(*kind) for kind in kinds * 30_000]
+done = fix(json.dumps({"type": "FeatureCollection", "features": features}), 4)
+for mended in features[2::3]:
+    mended["geometry"] = {"type": "MultiPolygon", "coordinates": [
+        [[[-180, 0], [-170, 0], [-180, 5], [-180, 0]]],
+        [[[170, 0], [180, 0], [180, 5], [170, 10], [170, 0]]]]}
+    mended["bbox"] = [170, 0, -170, 10]
+expected = json.dumps({"type": "FeatureCollection", "features": features}, separators=(",", ":"))
+assert done.stdout == expected + "\n"
+assert ([line.split(": ")[1] for line in done.stderr.splitlines()]
+        == [f"feature {number}" for number in range(2, len(features), 3)])
+
+# Antarctica, with a long coast. A tenth of its coordinates are ties.
+coast = [[round(lon / 500 + random.random() / 1000, 7), round(random.uniform(-75, -65), 7)]
+         for lon in range(-89_999, 90_000)]
+text = json.dumps(feature("Polygon", [coast + [[180, -70], [180, -90], [-180, -90], [-180, -70]]]))
+output = fix(text).stdout
+rounded = [[round(angle, 6) for angle in position]
+           for position in exact(text)["geometry"]["coordinates"][0][:-4]]
+assert exact(output)["geometry"]["coordinates"] == [[
+    [[-180, -90], [-60, -90], [60, -90], [180, -90], [180, -70]]
+    + rounded[::-1] + [[-180, -70], [-180, -90]]]]
+assert fix(output).stdout == output
+
+deep = '{"type":"Feature","geometry":null,"properties":' + "[" * 10**5 + "]" * 10**5 + "}\n"
+assert fix(deep).stdout == deep
+for depth, exit_code in [(4_000, 0), (100_000, 1)]:
+    fix('{"type":"GeometryCollection","geometries":[' * depth + "]}" * depth, exit_code)
