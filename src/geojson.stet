@@ -87,6 +87,10 @@ fn closed_with_short_edges(ring: [Point]) -> List<Waypoint> {
 
   var closed: List<Waypoint> = [Waypoint.at(ring[0])]
   for i, from in ring {
+    invariant closed.size > 0 and closed[0].lon == ring[0].lon
+    invariant closed[closed.size - 1].lon == ring[i % ring.size].lon
+    invariant every j in 1..closed.size { (closed[j].lon - closed[j - 1].lon).abs() < 180_000_000 }
+
     to = ring[(i + 1) % ring.size]
     closed.append(gained(from, to))
     closed.push(Waypoint.at(to))
