@@ -65,7 +65,7 @@ Those about reading the input, and about ending the run, aren't for `fix`, which
   if that makes it narrower.
 - Printed rings have their area on the left, so outer rings run counterclockwise and holes clockwise.
   Each starts at its least longitude, and then latitude. Only GeoJSON repeats the first vertex.
-- `--geojson` keeps a sliver that rounding flattens.
+- `--geojson` and `fix` keep a sliver that rounding a cut flattens.
 - `join` gives back the same ground, but not always the same spelling. It drops repeated vertices and
   those where a straight edge passes through the seam, writes a direction only where one is needed, and
   always names a circled pole. A band's outer ring is its southern one.
@@ -86,7 +86,9 @@ Those about reading the input, and about ending the run, aren't for `fix`, which
   and a repeated name. Only a byte-order mark and the spaces between tokens go.
 - Input isn't GeoJSON if a `type`, `features`, `geometry`, `geometries` or `coordinates` that it needs
   is missing, repeated or of the wrong form, or if a position isn't two or more numbers. Other members,
-  such as `properties` and `bbox`, aren't checked. Input of 1 GiB or more is refused.
+  such as `properties` and `bbox`, aren't checked.
+- Input of 1 GiB or more is refused, even if `fix` printed it, and so are GeometryCollections that are
+  nested about 5,000 deep. Those are the JSON reader's limits.
 - Coordinates are rounded to millionths of a degree, ties to even, before any limit is applied. A
   geometry then needs mending if it has a longitude beyond ±180°, or an edge whose longitudes differ by
   180° or more. A ring's closing edge counts, written or not. A GeometryCollection needs it if a member

@@ -7,15 +7,40 @@ handles holes and rings that circle a pole, and its arithmetic is exact.
 
     stet build && cp tmp/main tmp/dateline
 
+    tmp/dateline fix map.geojson > fixed.geojson        # mend a GeoJSON file as it comes
     tmp/dateline split examples/wedge.json              # pieces, box, area and explanation
     tmp/dateline split --geojson examples/wedge.json    # the same in degrees, ready for a map
     tmp/dateline explain examples/gallery.json          # just the explanation
     tmp/dateline split examples/gallery.json | tmp/dateline join
 
 With no file, it reads standard input. It exits with 1 if the input is refused, 2 for a wrong command
-line or a file that can't be read, and 3 if output was lost.
+line or a file that can't be read, 3 if output was lost, and 4 if `fix` refused some geometries.
+
+## GeoJSON
+
+    $ echo '{"type":"Polygon","coordinates":[[[170,0],[190,0],[170,10],[170,0]]]}' | tmp/dateline fix
+    {"type":"MultiPolygon","coordinates":[[[[-180,0],[-170,0],[-180,5],[-180,0]]],[[[170,0],[180,0],[180,5],[170,10],[170,0]]]],"bbox":[170,0,-170,10]}
+
+`fix` reads a FeatureCollection, a Feature or a lone geometry, and prints it on one line. Whatever it
+doesn't mend is kept as it's written. If the input isn't GeoJSON, it prints nothing and exits with 1.
+
+- A geometry needs mending if, once rounded to millionths of a degree, it has a longitude beyond ±180° or
+  an edge whose longitudes differ by 180° or more. Any other is kept, unchecked and unrounded.
+- A Polygon or MultiPolygon is split by the rules for shapes below, and becomes a MultiPolygon of its
+  pieces. Longitudes up to ±360° wrap, and heights of 0 are dropped. An edge of 180° or more gains a vertex
+  wherever it passes -60° or 60°.
+- A ring's edges from -180° to 180°, or back, go right across the map if it's then valid and doesn't go
+  round, so the usual world box, band and Antarctica work. Otherwise they have no width. A ring that's
+  valid both ways is refused, unless those edges all lie along poles.
+- A mended feature, or a lone geometry, gets the narrowest box as its `bbox`. Any other on that geometry
+  or on the collection is dropped.
+- A geometry that needs mending is refused if it breaks those rules, has a coordinate out of range or a
+  height that isn't 0, or is of another type, such as a line. It's kept as it's written, standard error
+  gets its feature's number and the reason, and the run goes on.
 
 ## Shapes
+
+`split` and `explain` read this format, and not GeoJSON.
 
     {"shapes": [{"name": "Wedge", "polygons": [
       {"outer": [[170000000,0], [-160000000,10000000], [170000000,20000000]]}
@@ -27,9 +52,10 @@ line or a file that can't be read, and 3 if output was lost.
   `"west"` to the vertex that it leaves, as in `[0,0,"east"]`. An edge of exactly 180° needs that. An
   edge with a direction that ends on its own meridian goes right round, so `[[0,66000000,"east"]]` is a
   whole parallel.
-- An edge from -180° to 180°, or back, with no direction is *bare*. If the outer ring then goes round the
-  world, but could as well be a band or other ground, it's refused until you give that edge a direction
-  or the polygon a `pole`. A bare edge that isn't refused has no width.
+- An edge from -180° to 180°, or back, with no direction is *bare*. If an outer ring or a hole then goes
+  round the world, but could as well be a band or other ground, it's refused until you give that edge a
+  direction or the polygon a `pole`. So is an outer ring that goes round but could be a mask, if a hole goes
+  round too. A bare edge that isn't refused has no width.
 - A polygon may have `"holes"`, a list of rings.
 - A ring that goes round the world usually encloses its smaller side. To choose, give its polygon
   `"pole": "north"` or `"south"`. A hole that goes round too leaves a band.
@@ -56,14 +82,18 @@ A cut that falls between grid lines has its latitude as an exact fraction. The b
 
 ## Limits
 
+- GeoJSON has no directions, so `fix` takes an edge the short way round, even from 100 to 300, which is
+  160° west. One from -179 to 179 is 2° long, and one from 0 to 360 has no width. If you mean the long way,
+  add vertices along the edge, less than 180° apart.
 - A last vertex that repeats the first, direction and all, is only a copy. It's dropped even if you meant
   it to go right round, which can turn a band into a cap. Start such a ring at another vertex.
 - A shape's polygons aren't compared, so ground that they share counts twice in the area.
-- `--geojson` keeps a sliver that rounding flattens, as a ring with no area, which a strict reader may
-  refuse.
+- `--geojson` and `fix` keep a sliver that rounding a cut flattens, as a ring with no area, which a strict
+  reader may refuse.
 
 A shape with a million vertices takes about 2 seconds and 500 MB. If every edge crosses the seam, it
-takes about 9 seconds and 1.7 GB.
+takes about 9 seconds and 1.7 GB. `fix` takes about 3 seconds and 550 MB to mend a million-vertex
+Antarctica, and about 2 seconds and 650 MB for each 100 MB that it keeps.
 
 ## How sure it is
 
@@ -78,21 +108,30 @@ anything is written.
 - Any other polygon may name only a pole that it holds, and a hole of its that goes round cuts out a held
   pole. If both are held, that's the pole given, or else the only one that the hole touches, or else its
   smaller side. A tie is refused. Finding which poles are held is only tested.
-- A cap with no `pole` is never drawn if it has a bare edge off its own pole, and its second reading
-  would be accepted. A polygon with a `pole` never gets that refusal. Making that reading and judging it
-  are only tested, and so is that other caps are still drawn.
+- A polygon with no `pole` is never drawn if its outer ring or a hole goes round, has a bare edge off its
+  own pole, and has a second reading that would be accepted. Nor is one whose outer ring and a hole go
+  round, if that ring's second reading is a mask. A polygon with a `pole` never gets that refusal. Making
+  that reading and judging it are only tested, and so is that other caps are still drawn.
 - Cutting one edge gives the same latitude on both sides of the seam, exactly on that edge, and keeps
   the area under it. Mending the two parts gives that edge back.
 - Each of a shape's polygons is split. The box holds the outer ring of every piece of them all, and no
   box that does is narrower, or stops short of it to the south or the north. That those pieces are the
   shape's ground is only tested.
 - The test of which side of a line a point is on is exact, and can't overflow.
+- For `fix`, a line or a ring needs mending just if its rounded longitudes are off the map or 180° or more
+  apart along an edge. Wrapping keeps a longitude's meridian. Rounding them, and finding a geometry's lines
+  and rings, are only tested.
+- `fix` chooses between a ring's two readings, or refuses it, by the rule above. Making the readings and
+  judging each are only tested.
+- No ring of a mended geometry has an edge of 180° or more, or needs mending again, and the vertices that
+  it gains are exactly on its edges. Printing it in degrees is only tested.
 
 **Checked on every split and join:** the pieces together have exactly the area of the whole. If they
 didn't, the program would stop and print nothing. The two measurements themselves are only tested.
 
 **Only tested:** assembling cut edges into pieces, keeping each hole with its piece, refusing shapes with
-no clear inside, joining whole polygons, the explanation, and reading and writing JSON and GeoJSON.
+no clear inside, joining whole polygons, the explanation, reading and writing JSON and GeoJSON, and that
+`fix` keeps whatever it doesn't mend.
 - A plain model slices a polygon into cells with exact corners, or says that it has to be refused. The
   pieces and the joined polygons have to have just those cells, and the box has to be theirs.
 - It's compared with random polygons, from world-wide ones to those a few millionths wide at the seam,
@@ -102,5 +141,8 @@ no clear inside, joining whole polygons, the explanation, and reading and writin
   `--geojson` is compared with the exact form, point by point.
 - For those random polygons and short rings, the cuts that are explained are compared with the pieces, and
   the poles that are said to be held are compared with the model.
+- The ground that `fix` mends, and what it refuses, are compared with the model for the rings that flat
+  maps write, and for every quadrilateral with a bare edge on a small lattice. For random polygons, what it
+  prints is compared with the exact pieces, and fixed again. Random JSON has to come through unchanged.
 - The rest of the explanation, the messages and the pieces that `join` refuses are tested by examples
-  alone. Large shapes are measured with Python's fractions.
+  alone. Large shapes are measured with Python's fractions, and rounded with its decimals.
