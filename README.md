@@ -124,7 +124,7 @@ anything is written.
 - `fix` chooses between a ring's two readings, or refuses it, by the rule above. Making the readings and
   judging each are only tested.
 - No ring of a mended geometry has an edge of 180° or more, or needs mending again, and the vertices that
-  it gains are exactly on its edges. Printing it in degrees is only tested.
+  an edge gains are exactly on it. Printing them in degrees is only tested.
 
 **Checked on every split and join:** the pieces together have exactly the area of the whole. If they
 didn't, the program would stop and print nothing. The two measurements themselves are only tested.
