@@ -2,12 +2,11 @@
 
 ## Open questions
 Vertices here are in degrees. A *bare* edge goes from -180° to 180°, or back, with no direction.
-- **Should `fix` take an edge from 0° to 360° as bare?** It's taken not to be, so it goes the short way
-  and has no width. A world box from 0° to 360° is then refused, but the band
-  `[0,20] [360,20] [360,10] [240,5] [120,5]` goes round, and is mended as a cap. It could be refused.
-- **Is a reading valid if it divides the world into equal halves?** It's taken not to be, since `split`
-  refuses it. So `fix` mends `[-180,10] [180,10] [60,-5] [-60,-5]` as a band, though it refuses the same
-  ring a degree further north as having two readings.
+- **Which way should `--boxes` round?** The ticket says only "rounded to millionths". The geometry stays
+  unrounded, so the nearest millionth could leave some of it outside the box, against rule 5. So the box
+  is rounded outward: longitudes from 1.0000006 to 2.0000004 give 1 and 2.000001. The one exception is a
+  coordinate that's off the map but rounds onto its edge, such as 180.00000000000006. It counts as on the
+  edge, as it does for mending, so the box ends at 180.
 
 ## Rules that must always hold
 1. My pieces cover just what my shape covered, and their grid area is exactly its area.
@@ -22,9 +21,10 @@ Vertices here are in degrees. A *bare* edge goes from -180° to 180°, or back, 
 9. A mask or slit cap with holes that go round gives pieces with exactly its ground and area, and the
    narrowest box.
 10. Joining those pieces gives the same ground back, and `split` accepts what `join` prints.
-11. `fix` loses and changes nothing of mine, except mended geometries and their boxes.
+11. `fix` loses and changes nothing of mine, except mended geometries and their boxes. `--boxes` changes
+    nothing in what it prints, except boxes.
 12. A mended geometry has my ground, apart from rounding, and no edge of 180° or more.
-13. Fixing what `fix` printed changes nothing.
+13. Fixing what `fix` printed changes nothing, and nor does `fix --boxes` on what that printed.
 
 ## Other rules
 Those about reading the input, and about ending the run, aren't for `fix`, which has its own below.
@@ -96,11 +96,22 @@ Those about reading the input, and about ending the run, aren't for `fix`, which
 - Only a Polygon or a MultiPolygon is mended. Longitudes up to ±360° wrap, and edges go the short way.
 - A ring's bare edges all go right across the map if it's then valid alone and doesn't go round, and
   otherwise have no width. If it's valid alone both ways it's refused, unless they all lie along poles.
+- Any other edge whose longitudes are 360° apart, such as one from 0° to 360°, has no width. But a ring
+  with one that doesn't lie along a pole is refused as having two readings, if it's valid alone and doesn't
+  go round once all its 360° edges, even bare ones and those along poles, go right across as written.
+- A reading that divides the world into equal halves isn't valid.
 - A height isn't rounded, so it has to be exactly 0. Any number after it counts as a height too.
 - A mended edge of 180° or more gains a vertex wherever it passes longitude -60° or 60°.
 - A mended feature, or a lone geometry, gets the narrowest box as `bbox`, in the old one's place or else
   last. Any other `bbox` on that geometry is dropped. So is the collection's, if anything was mended.
+- With `--boxes`, a Polygon or MultiPolygon that needs no mending gets a box in the same way, unless it's
+  in a GeometryCollection. That doesn't count as mending, so the collection's own box stays.
+- For that box, each polygon covers the longitudes from its least to its greatest, in any of its rings,
+  however flat or tangled. Heights are ignored. A flat polygon on the seam stays on the side where it's
+  written, so a box may run from 170° to -180°.
+- A geometry with no positions, or with a latitude that rounds to beyond ±90°, gets no box from `--boxes`.
+  It keeps its old ones, and there's no message.
 - A refused geometry is kept as written, and so are its feature's members. It gets one line on standard
   error, and the run exits with 4. A lone Feature or geometry is feature 1.
 - Messages give places in degrees, rounded and wrapped, but a position that's out of range or has a
-  height is quoted as it's written.
+  height is quoted as it's written, and the ends of a 360° edge aren't wrapped.
