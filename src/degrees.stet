@@ -1,6 +1,6 @@
 // Converts between decimal degrees, as GeoJSON writes them, and the grid's millionths.
 import decimal
-import ./grid { Longitude, degree, full_turn, half_turn }
+import ./grid { Latitude, Longitude, Position, degree, full_turn, half_turn }
 import ./plane { Fraction }
 
 // GeoJSON's longitudes may go on past the seam, as far as this.
@@ -34,6 +34,11 @@ pub fn wrap(angle: Angle) -> Longitude {
 
   if angle.abs() <= half_turn { angle } else { angle - angle.sign() * full_turn }
 }
+
+// A position of GeoJSON's, which is rounded but not yet wrapped.
+pub data Place { lon: Angle, lat: Latitude }
+
+pub fn Place.wrapped(self) -> Position { Position { lon: wrap(@lon), lat: @lat } }
 
 // A reader's 64-bit floats keep this many decimal places of any angle.
 const places = 12

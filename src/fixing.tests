@@ -104,7 +104,7 @@ fn is_fixed(edit rng: Rng, polygon: Polygon) -> Bool {
   input = geometry("Polygon", coordinates) + "\n"
   output = fixed(input)
   expect fixed(output.text) == output
-  shape = mending.split([polygon]) catch _ {
+  shape = mending.split([sketch.as_written(polygon)]) catch _ {
     expect output.text == input
     return false
   }

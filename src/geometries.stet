@@ -2,8 +2,8 @@
 // only can't be mended fails with Refused.
 import decimal
 import json { Node }
-import ./degrees { Angle }
-import ./grid { Latitude, Polygon, Position, Vertex, half_turn }
+import ./degrees { Angle, Place }
+import ./grid { Latitude, half_turn }
 import ./shapes { Refused }
 
 pub table Kind        | word: Str {
@@ -113,12 +113,12 @@ pub fn needs_mending(geometry: Node) -> Bool fails json.Error {
   }
 }
 
-fn vertex(position: Node) -> Vertex {
+fn place(position: Node) -> Place {
   written = numbers(position)
   lon = degrees.read(written.lon) else fail refused_at(position, "a longitude is beyond ±360°")
   lat = latitude(written.lat) else fail refused_at(position, "a latitude is beyond ±90°")
   if written.has_height { fail refused_at(position, "a height isn't 0") }
-  Vertex { position: Position { lon: degrees.wrap(lon), lat } }
+  Place { lon, lat }
 }
 
 fn latitude(written: Str) -> Latitude? { Latitude.of(try degrees.read(written)) }
@@ -127,15 +127,17 @@ fn refused_at(position: Node, reason: Str) -> Refused {
   Refused { message: "{reason}, at {position.json()}" }
 }
 
-fn polygon(node: Node) -> Polygon {
-  var rings = node.items().map(ring => ring.items().map(vertex))
-  if rings.is_empty() { return Polygon { outer: [] } }
+pub data WrittenPolygon { outer: List<Place>, holes: List<List<Place>> = [] }
+
+fn polygon(node: Node) -> WrittenPolygon {
+  var rings = node.items().map(ring => ring.items().map(place))
+  if rings.is_empty() { return WrittenPolygon { outer: [] } }
   outer = rings.remove(0)
-  Polygon { outer, holes: rings }
+  WrittenPolygon { outer, holes: rings }
 }
 
-// The polygons of a geometry that needs mending, rounded and wrapped.
-pub fn polygons(geometry: Node) -> List<Polygon> {
+// The polygons of a geometry that needs mending.
+pub fn polygons(geometry: Node) -> List<WrittenPolygon> {
   match kind_of(geometry) {
     :polygon => [polygon(geometry.at("coordinates"))]
     :multi_polygon => geometry.at("coordinates").items().map(polygon)

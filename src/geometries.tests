@@ -2,7 +2,7 @@ import ./sketch { geometry }
 
 fn is_needy(text: Str) -> Bool { needs_mending(parse(text).root()) }
 
-fn polygons_in(text: Str) -> List<Polygon> { polygons(parse(text).root()) }
+fn polygons_in(text: Str) -> List<WrittenPolygon> { polygons(parse(text).root()) }
 
 fn collection(members: Str) -> Text {
   `{"type":"GeometryCollection","geometries":[` + members + "]}"
@@ -50,11 +50,11 @@ test "what isn't a geometry fails with its place, even after a part that needs m
   }
 }
 
-test "polygons are rounded and wrapped, and lose their heights of 0" {
+test "polygons are rounded, and lose their heights of 0" {
   expect polygons_in(geometry("Polygon", "[[[190,90.0000005,0],[-360,0,-0.0e5,0]],[[180,1]]]"))
-    == [sketch.polygon("-170 90, 0 0; 180 1")]
+    == [sketch.written("190 90, -360 0; 180 1")]
   expect polygons_in(geometry("MultiPolygon", "[[],[[[350,1]]]]"))
-    == [Polygon { outer: [] }, sketch.polygon("-10 1")]
+    == [WrittenPolygon { outer: [] }, sketch.written("350 1")]
 }
 
 test "a position that's out of range or has a height is refused, and so is any other type" {

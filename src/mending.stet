@@ -1,4 +1,6 @@
 // Splits GeoJSON's polygons, which have no directions to say what their bare edges mean.
+import ./degrees { Place }
+import ./geometries { WrittenPolygon }
 import ./grid { Pole, Polygon, Vertex }
 import ./refusals { Refusal, RingName }
 import ./regions
@@ -33,21 +35,22 @@ fn goes_across(ring: Ring, name: RingName) -> Bool {
   true
 }
 
-fn with_directions(take vertices: List<Vertex>, name: RingName) -> List<Vertex> {
+fn with_directions(places: [Place], name: RingName) -> List<Vertex> {
+  vertices = places.map(place => Vertex { position: place.wrapped() })
   ring = regions.unwrap(vertices, name)
   if not goes_across(ring, name) { return vertices }
   ring.with_bare_edges_across().edges.map(edge => edge.vertex())
 }
 
 // The polygon as `split` would have to be given it.
-fn directed(take polygon: Polygon) -> Polygon {
-  outer = with_directions(take polygon.outer, :outer)
+fn directed(polygon: WrittenPolygon) -> Polygon {
+  outer = with_directions(polygon.outer, :outer)
   var holes = List<List<Vertex>>()
-  for index, hole in take polygon.holes { holes.push(with_directions(hole, :hole(index + 1))) }
+  for index, hole in polygon.holes { holes.push(with_directions(hole, :hole(index + 1))) }
   Polygon { outer, holes }
 }
 
-pub fn split(take polygons: List<Polygon>) -> SplitShape {
+pub fn split(take polygons: List<WrittenPolygon>) -> SplitShape {
   require not polygons.is_empty()
 
   var all = List<Polygon>()

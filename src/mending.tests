@@ -9,11 +9,18 @@ import ./small_worlds
 
 const world_box: Str = "-180 -90, 180 -90, 180 90, -180 90"
 
-fn mended(written: Polygon) -> List<Piece> { split([written]).polygons[0].pieces }
+fn mended(written: Polygon) -> List<Piece> {
+  split([sketch.as_written(written)]).polygons[0].pieces
+}
 
 fn pieces_of(text: Str) -> List<Piece> { mended(polygon(text)) }
 
 fn area_of(text: Str) -> i128? { pieces.doubled_area(pieces_of(text)) }
+
+test "longitudes past the seam wrap" {
+  expect directed(sketch.written("190 90, -360 0; 180 1; 350 1"))
+    == polygon("-170 90, 0 0; 180 1; -10 1")
+}
 
 test "the bare edges of a world box, a band or Antarctica go right across the map" {
   text: Str = each(
@@ -37,8 +44,8 @@ test "each ring's bare edges are read by themselves" {
 
 test "a ring with two readings is refused, unless its bare edges lie along poles" {
   band = "-180 20, 180 20, 180 10, 60 5, -60 5"
-  expect directed(polygon(band)) fails :bare_edge(:outer, _)
-  expect directed(polygon("{world_box}; {band}")) fails :bare_edge(:hole(1), _)
+  expect directed(sketch.written(band)) fails :bare_edge(:outer, _)
+  expect directed(sketch.written("{world_box}; {band}")) fails :bare_edge(:hole(1), _)
 
   // With no width, this would enclose its smaller side, which is the south.
   north = "-180 -60, -60 -90, 60 -60, 180 -60, 180 90, -180 90"

@@ -1,4 +1,6 @@
 // Short ways for tests to write shapes, in whole degrees.
+import ./degrees { Place }
+import ./geometries { WrittenPolygon }
 import ./grid { Direction, Polygon, Position, Vertex, degree }
 import ./pieces { Piece }
 import ./plane { Point, Segment }
@@ -37,6 +39,25 @@ pub fn boundary(text: Str) -> List<Segment> {
 pub fn polygon(text: Str) -> Polygon {
   all = text.split(';').map(part => ring(part))
   Polygon { outer: all[0], holes: copy all[1..] }
+}
+
+// The same for GeoJSON, whose longitudes may go past the seam.
+pub fn written(text: Str) -> WrittenPolygon {
+  all = text.split(';').map(part => part.split(',').map(place => {
+    numbers = place.words().filter_map(word => word.to_int())
+    Place { lon: numbers[0] * degree, lat: numbers[1] * degree }
+  }))
+
+  WrittenPolygon { outer: all[0], holes: copy all[1..] }
+}
+
+// A polygon that has no directions or pole, as GeoJSON would have it.
+pub fn as_written(undirected: Polygon) -> WrittenPolygon {
+  all = ([undirected.outer] + undirected.holes).map(vertices => {
+    vertices.map(vertex => Place { lon: vertex.position.lon, lat: vertex.position.lat })
+  })
+
+  WrittenPolygon { outer: all[0], holes: copy all[1..] }
 }
 
 pub fn piece(text: Str) -> Piece {
