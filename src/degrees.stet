@@ -52,4 +52,8 @@ fn text(angle: Fraction) -> Text {
 
 pub fn whole_text(angle: Int) -> Text { text(Fraction.whole(angle)) }
 
-pub fn position_text(lon: Longitude, lat: Fraction) -> Text { "[{whole_text(lon)},{text(lat)}]" }
+pub fn position_text(lon: Angle, lat: Fraction) -> Text { "[{whole_text(lon)},{text(lat)}]" }
+
+pub Place is Shown {
+  fn text(self) -> Text { position_text(@lon, Fraction.whole(@lat)) }
+}

@@ -1,7 +1,8 @@
 // Checks what has to hold of any document that's fixed.
 import decimal
 import random { Rng }
-import ./grid { Polygon, Vertex, degree, full_turn, half_turn }
+import ./degrees { Place }
+import ./grid { Polygon, degree, full_turn, half_turn }
 import ./growing { Canvas, Grower, undirected }
 import ./model
 import ./plane { Point }
@@ -58,16 +59,19 @@ fn blurred(edit rng: Rng, angle: Int) -> Text {
   decimal.text(angle * 1000 + rng.between(-499, 499), 9)
 }
 
-// Writes about half of the longitudes past the seam.
-fn ring_json(edit rng: Rng, ring: [Vertex]) -> Text {
-  json.raw_list(ring.map(vertex => {
-    var lon: Int = vertex.position.lon
-    if lon.abs() != half_turn and rng.chance(0.5) {
-      lon += if lon > 0 { -full_turn } else { full_turn }
+// Moves about half of the longitudes past the seam.
+fn respell(edit rng: Rng, edit ring: List<Place>) {
+  for edit place in ring {
+    if place.lon.abs() != half_turn and rng.chance(0.5) {
+      place.lon += if place.lon > 0 { -full_turn } else { full_turn }
     }
+  }
+}
 
-    "[{blurred(edit rng, lon)},{blurred(edit rng, vertex.position.lat)}]"
-  }))
+fn ring_json(edit rng: Rng, ring: [Place]) -> Text {
+  json.raw_list(
+    ring.map(place => "[{blurred(edit rng, place.lon)},{blurred(edit rng, place.lat)}]")
+  )
 }
 
 // Reads degrees, as millionths of the grid's unit.
@@ -100,11 +104,16 @@ fn check_ring(printed: Node, exact: [Point]) {
 
 // Returns false if the polygon is refused. Its exact pieces are compared with the model elsewhere.
 fn is_fixed(edit rng: Rng, polygon: Polygon) -> Bool {
-  coordinates = json.raw_list(model.rings_of(polygon).map(ring => ring_json(edit rng, ring)))
+  var written = sketch.as_written(polygon)
+  respell(edit rng, edit written.outer)
+  for edit hole in written.holes { respell(edit rng, edit hole) }
+
+  all = [written.outer] + written.holes
+  coordinates = json.raw_list(all.map(ring => ring_json(edit rng, ring)))
   input = geometry("Polygon", coordinates) + "\n"
   output = fixed(input)
   expect fixed(output.text) == output
-  shape = mending.split([sketch.as_written(polygon)]) catch _ {
+  shape = mending.split([written]) catch _ {
     expect output.text == input
     return false
   }
@@ -122,7 +131,7 @@ fn is_fixed(edit rng: Rng, polygon: Polygon) -> Bool {
     for at, ring in piece.rings() { check_ring(printed.item(at), ring) }
   }
 
-  ground = model.mended_ground(polygon, model.meridians([polygon]))
+  ground = model.mended_ground(written, model.meridians([polygon]))
     else panic("this has no ground: {input}")
   expect document.at("bbox").items().map(side => Int(fine(side)))
     == model.box(ground).map(side => side * 1_000_000)

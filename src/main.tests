@@ -331,7 +331,7 @@ fn geojson_sample(name: Str) -> Text {
 }
 
 test "fix mends what needs it and keeps the rest, and then has nothing to change" with scenarios {
-  name: Str = each("zones", "rounding", "flat_maps", "short_ways")
+  name: Str = each("zones", "rounding", "flat_maps", "short_ways", "full_turns")
   fixed = geojson_sample("{name}.fixed")
   with_tool(() => {
     scenarios.write_file("map.geojson", geojson_sample(name))
@@ -358,6 +358,17 @@ test "fix keeps each geometry that it refuses, says why, and exits with 4" with 
     for i, line in result.stderr.lines() {
       expect line.starts_with("dateline: feature {i + 1}: {reasons[i]}")
     }
+  })
+}
+
+test "fix refuses a band from 0 to 360, and doesn't draw it as a cap" with scenarios {
+  band = sketch.geometry("Polygon", "[[[0,20],[360,20],[360,10],[240,5],[120,5],[0,20]]]") + "\n"
+  stderr =
+    "dateline: feature 1: polygon 1: the edge [0,20] to [360,20] of the outer ring can be read "
+      + "two ways; if it goes right across the map, add a vertex every 120° along it, and if it has "
+      + "no width, give both its ends the same longitude\n"
+  with_tool(() => {
+    expect run_command("fix", input: band) == CommandResult { exit_code: 4, stdout: band, stderr }
   })
 }
 

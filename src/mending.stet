@@ -1,7 +1,7 @@
-// Splits GeoJSON's polygons, which have no directions to say what their bare edges mean.
+// Splits GeoJSON's polygons, which have no directions to say what their 360° edges mean.
 import ./degrees { Place }
 import ./geometries { WrittenPolygon }
-import ./grid { Pole, Polygon, Vertex }
+import ./grid { Direction, Pole, Polygon, Vertex, full_turn, half_turn }
 import ./refusals { Refusal, RingName }
 import ./regions
 import ./rings { Ring }
@@ -35,10 +35,65 @@ fn goes_across(ring: Ring, name: RingName) -> Bool {
   true
 }
 
+// The ring's vertices if all its 360° edges, bare or not, go right across as they're written.
+fn with_full_turns_across(places: [Place]) -> List<Vertex> {
+  claim result.size == places.size
+  claim every i, from in places {
+    result[i].position == from.wrapped()
+      and (result[i].direction == :east) == (next(places, i).lon == from.lon + 360_000_000)
+      and (result[i].direction == :west) == (next(places, i).lon == from.lon - 360_000_000)
+  }
+
+  List.filled_by(places.size, i => {
+    span = places[(i + 1) % places.size].lon - places[i].lon
+    way: Direction = if span > 0 { :east } else { :west }
+    Vertex {
+      position: places[i].wrapped(),
+      direction: if span.abs() == full_turn { way } else { none },
+    }
+  })
+}
+
+spec fn next(places: [Place], i: Int) -> Place {
+  require 0 <= i < places.size
+
+  if i + 1 < places.size { places[i + 1] } else { places[0] }
+}
+
+fn encloses_ground_as_written(places: [Place]) -> Bool {
+  // The last vertex stays, even if it wraps onto the first, since it may start a 360° edge.
+  ring = rings.unwrap(with_full_turns_across(places)) catch _ { return false }
+  splitting.encloses_ground_without_circling(ring)
+}
+
+spec fn is_doubtful(from: Place, to: Place) -> Bool {
+  (to.lon - from.lon).abs() == 360_000_000
+    and to.lon != -from.lon
+    and not (from.lat == to.lat and to.lat.abs() == 90_000_000)
+}
+
+// A 360° edge that isn't bare, such as one from 0 to 360, has no width. This refuses a ring in
+// which it could as well go right across.
+fn refuse_full_turn(places: [Place], name: RingName) {
+  claim fails
+    == ((any i, from in places { is_doubtful(from, next(places, i)) })
+      and encloses_ground_as_written(places))
+
+  for i, from in places {
+    to = places[(i + 1) % places.size]
+    if (to.lon - from.lon).abs() != full_turn or from.lon.abs() == half_turn { continue }
+    if Pole.all.any(pole => from.lat == pole.lat and to.lat == pole.lat) { continue }
+    if encloses_ground_as_written(places) { fail Refusal.full_turn_edge(name, from, to) }
+    return
+  }
+}
+
 fn with_directions(places: [Place], name: RingName) -> List<Vertex> {
   vertices = places.map(place => Vertex { position: place.wrapped() })
   ring = regions.unwrap(vertices, name)
-  if not goes_across(ring, name) { return vertices }
+  is_across = goes_across(ring, name)
+  refuse_full_turn(places, name)
+  if not is_across { return vertices }
   ring.with_bare_edges_across().edges.map(edge => edge.vertex())
 }
 

@@ -4,22 +4,19 @@ import ./grid { degree }
 import ./growing { Canvas, Grower, undirected }
 import ./model
 import ./pieces { Piece }
-import ./sketch { doubled, piece, polygon }
+import ./sketch { as_written, doubled, piece, polygon, written }
 import ./small_worlds
 
 const world_box: Str = "-180 -90, 180 -90, 180 90, -180 90"
 
-fn mended(written: Polygon) -> List<Piece> {
-  split([sketch.as_written(written)]).polygons[0].pieces
-}
+fn mended(given: WrittenPolygon) -> List<Piece> { split([given]).polygons[0].pieces }
 
-fn pieces_of(text: Str) -> List<Piece> { mended(polygon(text)) }
+fn pieces_of(text: Str) -> List<Piece> { mended(written(text)) }
 
 fn area_of(text: Str) -> i128? { pieces.doubled_area(pieces_of(text)) }
 
 test "longitudes past the seam wrap" {
-  expect directed(sketch.written("190 90, -360 0; 180 1; 350 1"))
-    == polygon("-170 90, 0 0; 180 1; -10 1")
+  expect directed(written("190 90, -360 0; 180 1; 350 1")) == polygon("-170 90, 0 0; 180 1; -10 1")
 }
 
 test "the bare edges of a world box, a band or Antarctica go right across the map" {
@@ -44,12 +41,31 @@ test "each ring's bare edges are read by themselves" {
 
 test "a ring with two readings is refused, unless its bare edges lie along poles" {
   band = "-180 20, 180 20, 180 10, 60 5, -60 5"
-  expect directed(sketch.written(band)) fails :bare_edge(:outer, _)
-  expect directed(sketch.written("{world_box}; {band}")) fails :bare_edge(:hole(1), _)
+  expect directed(written(band)) fails :bare_edge(:outer, _)
+  expect directed(written("{world_box}; {band}")) fails :bare_edge(:hole(1), _)
 
   // With no width, this would enclose its smaller side, which is the south.
   north = "-180 -60, -60 -90, 60 -60, 180 -60, 180 90, -180 90"
   expect pieces_of(north) == [piece(north)]
+}
+
+test "a ring is refused if a 360° edge that isn't bare could go right across" {
+  band: Str = each(
+    "0 20, 360 20, 360 10, 240 5, 120 5, 0 20",
+    "360 20, 360 10, 240 5, 120 5, 0 20",  // Its closing edge isn't written.
+    "190 20, -170 25, -50 5, 70 5",
+    "0 10, 360 10, 240 -5, 120 -5",    // With no width, it isn't valid.
+    "0 90, 360 90, 360 60",            // The edge along the pole goes across too.
+    "-180 0, 180 10, 190 15, -170 5",  // So does the bare one.
+  )
+  expect directed(written(band)) fails :full_turn_edge(:outer, _, _)
+  expect directed(written("{world_box}; {band}")) fails :full_turn_edge(:hole(1), _, _)
+}
+
+test "any other 360° edge that isn't bare has no width" {
+  expect area_of("0 66, 120 66, 240 66, 360 66, 0 66") == doubled(360 * 24)
+  expect area_of("0 -90, 120 -70, 240 -60, 360 -90, 0 -90") == doubled(6000)
+  expect area_of("350 0, 360 0, 0 0, 10 0, 10 9, 0 9, 360 9, 350 9") == doubled(20 * 9)
 }
 
 test "a reading that divides the world into equal halves isn't valid" {
@@ -59,25 +75,27 @@ test "a reading that divides the world into equal halves isn't valid" {
 test "the remedies that the messages offer work" {
   expect area_of("-180 20, -60 20, 60 20, 180 20, 180 10, 60 5, -60 5") == doubled(4200)
   expect area_of("180 20, 180 20, 180 10, 60 5, -60 5") == doubled(29_400)
+  expect area_of("0 20, 120 20, 240 20, 360 20, 360 10, 240 5, 120 5") == doubled(4200)
+  expect area_of("360 20, 360 20, 360 10, 240 5, 120 5") == doubled(29_400)
   expect pieces_of("-60 0, 60 0, 180 0, 180 90, 180 0")
     == [piece("-180 0, -60 0, 60 0, 180 0, 180 90, -180 90")]
 }
 
 // Compares a polygon's pieces with the model, and returns false if it's refused.
-fn is_mended(written: Polygon) -> Bool {
-  slices = model.meridians([written])
-  ground = model.mended_ground(written, slices)
-  found = mended(written) catch _ {
+fn is_mended(given: WrittenPolygon) -> Bool {
+  slices = model.meridians([model.wrapped(given)])
+  ground = model.mended_ground(given, slices)
+  found = mended(given) catch _ {
     // As for `split`, three edges may cross at one point and leave the inside clear.
-    if ground is not none and not model.has_crossing(written) {
-      panic("this was refused: {written}")
+    if ground is not none and not model.has_crossing(model.wrapped(given)) {
+      panic("this was refused: {given}")
     }
 
     return false
   }
 
   drawn = found.map(each => model.drawn_ground(each, slices) else panic("a piece is tangled"))
-  if cells.merged(drawn) != ground { panic("this was given other ground: {written}") }
+  if cells.merged(drawn) != ground { panic("this was given other ground: {given}") }
   true
 }
 
@@ -87,17 +105,40 @@ test "every quadrilateral with a bare edge is mended as the model says, alone or
     if is_hole { Polygon { ..polygon(world_box), holes: [ring] } } else { Polygon { outer: ring } }
   })
 
+  expect 0 < all.map(as_written).count(is_mended) < all.size
+}
+
+test "every quadrilateral with a 360° edge that isn't bare is mended as the model says" {
+  edge = written(each("-60 10, 300 10", "300 30, -60 10", "-60 90, 300 90", "300 90, -60 10")).outer
+  places = [-300, -180, -60, 60, 180, 300].flat_map(lon => {
+    [-90, 10, 30, 90].map(lat => Place { lon: lon * degree, lat: lat * degree })
+  })
+
+  all = small_worlds.all_rings(places, 2)
+    .map(rest => WrittenPolygon { outer: [edge[1]] + rest + [edge[0]] })
   expect 0 < all.count(is_mended) < all.size
+}
+
+test "the rings of a map with another middle are mended as the model says" (seed: u64) {
+  var grower = Grower { rng: random.new(seed), canvas: Canvas { step: each(1, 15 * degree) } }
+  for _ in 0..10 {
+    ring = as_written(Polygon { outer: grower.flat_map_ring() }).outer
+    for middle in [-180 * degree, 1, 150 * degree, 180 * degree] {
+      _ = is_mended(WrittenPolygon {
+        outer: ring.map(place => Place { ..place, lon: place.lon + middle }),
+      })
+    }
+  }
 }
 
 test "the rings that flat maps write are mended as the model says, with any holes" (seed: u64) {
   var grower = Grower { rng: random.new(seed), canvas: Canvas { step: each(1, 15 * degree) } }
   for _ in 0..8 {
     var grown = undirected(Polygon { outer: grower.flat_map_ring() })
-    if not is_mended(grown) { continue }
+    if not is_mended(as_written(grown)) { continue }
     for _ in 0..8 {
       candidate = undirected(grower.pierced(grown))
-      if is_mended(candidate) { grown = candidate }
+      if is_mended(as_written(candidate)) { grown = candidate }
     }
   }
 }

@@ -1,5 +1,7 @@
 // A slow, plain reading of the spec, which calls none of the program's geometry.
 import ./cells { Cell, Line, Pass, Ratio, Strip, seam, top, with_copies, world }
+import ./degrees { Place }
+import ./geometries { WrittenPolygon }
 import ./grid { Pole, Polygon, Position, Vertex }
 import ./pieces { Piece }
 import ./plane { Point }
@@ -277,8 +279,45 @@ fn as_meant(ring: [Vertex], slices: [Int]) -> List<Vertex>? {
   meant
 }
 
+fn wrapped_ring(ring: [Place]) -> List<Vertex> {
+  ring.map(place => {
+    laps = if place.lon > seam { 1 } else if place.lon < -seam { -1 } else { 0 }
+    Vertex { position: Position { lon: place.lon - laps * world, lat: place.lat } }
+  })
+}
+
+pub fn wrapped(written: WrittenPolygon) -> Polygon {
+  Polygon {
+    outer: wrapped_ring(written.outer),
+    holes: written.holes.map(hole => wrapped_ring(hole)),
+  }
+}
+
+// Whether a ring has to be refused for a 360° edge that's neither bare nor along a pole.
+fn has_doubtful_full_turn(ring: [Place], slices: [Int]) -> Bool {
+  vertices = wrapped_ring(ring)
+  var across = List<Line>(), has_one = false
+  for i, from in ring {
+    after = (i + 1) % ring.size
+    var line = lines([vertices[i], vertices[after]])[0]
+    if (ring[after].lon - from.lon).abs() == world {
+      line.x2 = line.x1 + ring[after].lon - from.lon
+      if line.x1.abs() != seam and (line.y1 + line.y2).abs() != 2 * top { has_one = true }
+    }
+
+    across.push(line)
+  }
+
+  has_one and turns(across) == 0 and is_valid_alone(across, slices)
+}
+
 // The same as `ground`, for a polygon of GeoJSON's.
-pub fn mended_ground(polygon: Polygon, slices: [Int]) -> List<Cell>? {
+pub fn mended_ground(written: WrittenPolygon, slices: [Int]) -> List<Cell>? {
+  if ([written.outer] + written.holes).any(ring => has_doubtful_full_turn(ring, slices)) {
+    return none
+  }
+
+  polygon = wrapped(written)
   var rings = List<List<Vertex>>()
   for ring in rings_of(polygon) { rings.push(try as_meant(ring, slices)) }
   ground(Polygon { outer: rings[0], holes: copy rings[1..] }, slices)

@@ -1,5 +1,5 @@
 // The reasons why a polygon can't be split, or pieces can't be joined, in the user's words.
-import ./degrees
+import ./degrees { Place }
 import ./grid { Position }
 import ./plane { Point }
 import ./rings { AmbiguousEdge, Edge }
@@ -26,6 +26,7 @@ pub type Refusal =
   | too_many_turns(RingName, Int)
   | spike_on_seam(RingName, Position)
   | bare_edge(RingName, Edge)
+  | full_turn_edge(RingName, from: Place, to: Place)  // Only GeoJSON can have one that isn't bare.
   | even_halves(RingName)
   | pole_not_circled
   | only_hole_circles(RingName)
@@ -65,6 +66,7 @@ fn Refusal.fault(self, format: Format) -> Text {
       "{ring} doubles back along the seam at {format.point(Point.at(tip))}"
     :bare_edge(ring, edge) =>
       "{format.edge(Point.at(edge.from), Point.at(edge.to))} of {ring} can be read two ways"
+    :full_turn_edge(ring, from, to) => "the edge {from} to {to} of {ring} can be read two ways"
     :even_halves(ring) => "{ring} divides the world into equal halves"
     :pole_not_circled => "a pole is given, but the outer ring doesn't go round the world, "
       + "or run all along that pole"
@@ -102,8 +104,9 @@ fn Refusal.remedy_in_geojson(self) -> Text? {
     :half_world(_, _) => "add a vertex along it, to show which way it goes"
     :spike_on_seam(_, _) => "if the edge from there is meant to go right round the world, "
       + "add a vertex every 120° along it"
-    :bare_edge(_, _) => "if it goes right across the map, add a vertex every 120° along it, "
-      + "and if it has no width, give both its ends the same longitude"
+    :bare_edge(_, _) | :full_turn_edge(_, _, _) =>
+      "if it goes right across the map, add a vertex every 120° along it, "
+        + "and if it has no width, give both its ends the same longitude"
     :even_halves(_) =>
       "to say which it encloses, add vertices that take it along the seam to latitude 90 or -90, "
         + "and back"

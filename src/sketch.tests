@@ -51,9 +51,9 @@ pub fn written(text: Str) -> WrittenPolygon {
   WrittenPolygon { outer: all[0], holes: copy all[1..] }
 }
 
-// A polygon that has no directions or pole, as GeoJSON would have it.
-pub fn as_written(undirected: Polygon) -> WrittenPolygon {
-  all = ([undirected.outer] + undirected.holes).map(vertices => {
+// A polygon as GeoJSON would have it, with no directions or pole.
+pub fn as_written(given: Polygon) -> WrittenPolygon {
+  all = ([given.outer] + given.holes).map(vertices => {
     vertices.map(vertex => Place { lon: vertex.position.lon, lat: vertex.position.lat })
   })
 

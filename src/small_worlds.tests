@@ -11,7 +11,7 @@ fn lattice(lons: [Int], lats: [Int], direction: Direction? = none) -> List<Verte
 fn in_degrees(angles: [Int]) -> List<Int> { angles.map(angle => angle * degree) }
 
 // Every list of this many points, with repeats.
-fn all_rings(points: [Vertex], size: Int) -> List<List<Vertex>> {
+pub fn all_rings<T: Copy>(points: [T], size: Int) -> List<List<T>> {
   if size == 0 { return [[]] }
   all_rings(points, size - 1).flat_map(ring => points.map(point => ring + [point]))
 }
