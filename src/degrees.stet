@@ -6,24 +6,43 @@ import ./plane { Fraction }
 // GeoJSON's longitudes may go on past the seam, as far as this.
 pub type Angle = Int where -full_turn <= it <= full_turn
 
-// Rounds a JSON number to millionths, ties to even. Returns none if it's then beyond ±360°.
-pub fn read(number: Str) -> Angle? {
+// A number in whole millionths: the two that it lies between, or itself twice, and the nearer one.
+data Rounded { below: Int, above: Int, nearest: Angle } where below <= nearest <= above <= below + 1
+
+// Ties go to even. Returns none if the nearest is beyond ±360°.
+fn round(number: Str) -> Rounded? {
   written = decimal.split(number) else panic("a JSON number is a decimal")
   (digits, scale) = written.significant()
 
   // How many of the digits are whole millionths. An Angle has at most nine.
   kept = digits.size + scale + 6
-  if kept < 0 { return 0 }
   if kept > 9 { return none }
 
-  padded = digits.pad_end(kept, '0')
-  var millionths = 0
-  for digit in padded.bytes[..kept] { millionths = millionths * 10 + Int(digit - '0') }
+  var inward = 0
+  padded = digits.pad_end(max(kept, 0), '0')
+  for i in 0..kept { inward = inward * 10 + Int(padded.bytes[i] - '0') }
 
-  // The digits don't end in a zero, so only "5" itself is a tie.
-  rest = padded[kept..]
-  if rest > "5" or (rest == "5" and millionths % 2 == 1) { millionths += 1 }
-  Angle.of(if written.is_negative { -millionths } else { millionths })
+  // The digits don't end in a zero, so any that are left count, and only "5" itself is a tie.
+  rest = padded[max(kept, 0)..]
+  outward = if rest.is_empty() { inward } else { inward + 1 }
+  is_past_half = kept >= 0 and (rest > "5" or (rest == "5" and inward % 2 == 1))
+  nearest = try Angle.of(if is_past_half { outward } else { inward })
+  if written.is_negative {
+    Rounded { below: -outward, above: -inward, nearest: -nearest }
+  } else {
+    Rounded { below: inward, above: outward, nearest }
+  }
+}
+
+// Rounds a JSON number to millionths, ties to even. Returns none if it's then beyond ±360°.
+pub fn read(number: Str) -> Angle? { round(number)?.nearest }
+
+// Rounds a JSON number both down and up. Returns none if `read` puts it beyond ±limit. One that
+// `read` brings back to the limit counts as on it.
+pub fn read_outward(number: Str, limit: Angle) -> (Angle, Angle)? {
+  rounded = try round(number)
+  if rounded.nearest.abs() > limit { return none }
+  (max(rounded.below, -limit), min(rounded.above, limit))
 }
 
 pub fn wrap(angle: Angle) -> Longitude {

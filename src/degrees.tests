@@ -21,6 +21,18 @@ test read {
   "-0.0e99999999999999999999" => 0
 }
 
+test read_outward {
+  "1.7e1", 90_000_000                    => (17_000_000, 17_000_000)
+  "1.0000006", 90_000_000                => (1_000_000, 1_000_001)
+  "-1.0000004", 90_000_000               => (-1_000_001, -1_000_000)
+  "-1e-99999999999999999999", 90_000_000 => (-1, 0)
+  "0.0e-99", 90_000_000                  => (0, 0)
+  "-90.0000005", 90_000_000              => (-90_000_000, -90_000_000)
+  "90.00000051", 90_000_000              => none
+  "1e400", 90_000_000                    => none
+  "180.00000000000006", 180_000_000      => (180_000_000, 180_000_000)
+}
+
 type Millionths = Int where -361_000_000 <= it <= 361_000_000
 type Thousandths = Int where 0 <= it <= 999
 
@@ -30,12 +42,18 @@ test "a number is rounded as exact division rounds it, however it's spelled" (
 ) {
   billionths = millionths * 1000 + (rest else 500)
   rounded = billionths.mul_div(1, 1000, :half_even) else panic("it's small")
+  sides = (billionths.floor_div(1000), billionths.ceil_div(1000))
   for number in [
     decimal.text(billionths, 9),
     "{billionths}e-9",
     "{decimal.text(billionths, 15)}0E+6",
   ] {
     expect read(number) == Angle.of(rounded)
+    if billionths.abs() <= full_turn * 1000 {
+      expect read_outward(number, full_turn) is some((below, above))
+        and below == sides.0
+        and above == sides.1
+    }
   }
 }
 
