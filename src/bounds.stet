@@ -1,10 +1,10 @@
-// Finds the narrowest box, on the grid that wraps, around a shape's pieces.
+// Finds the narrowest box, on the grid that wraps, around pieces or unchecked polygons.
 import ./grid { Latitude, Longitude, full_turn }
 import ./pieces { Piece }
 import ./plane { Fraction, Point }
 
-// The longitudes that one piece covers.
-data Extent { west: Longitude, east: Longitude } where west < east
+// The longitudes that one piece or polygon covers. A flat polygon may cover only one.
+data Extent { west: Longitude, east: Longitude } where west <= east
 
 // The longitudes from `west` eastward to `east`. It crosses the seam if `west` is the greater.
 pub data Arc { west: Longitude, east: Longitude }
@@ -124,8 +124,8 @@ fn range_of(ranges: [(Latitude, Latitude)]) -> (Latitude, Latitude) {
   claim any range in ranges { range.0 == result.0 }
   claim any range in ranges { range.1 == result.1 }
 
-  least = ranges.min_by(range => range.0) else panic("a piece has vertices")
-  most = ranges.max_by(range => range.1) else panic("a piece has vertices")
+  least = ranges.min_by(range => range.0) else panic("there are vertices")
+  most = ranges.max_by(range => range.1) else panic("there are vertices")
   (least.0, most.1)
 }
 
@@ -137,4 +137,50 @@ pub fn Bounds.around(all: [Piece]) -> Bounds {
 
   (south, north) = range_of(all.map(latitudes_of))
   Bounds { arc: narrowest_arc(all.map(extent_of)), south, north }
+}
+
+// A position that may lie between grid lines, with each coordinate rounded down and up.
+pub data Patch { lons: (Longitude, Longitude), lats: (Latitude, Latitude) } where lons.0 <= lons.1
+
+// A polygon covers the longitudes from its least to its greatest, so like a piece it doesn't wrap.
+spec fn Arc.covers(self, polygon: [Patch]) -> Bool {
+  is_past_west = every patch in polygon { @west <= patch.lons.0 }
+  is_short_of_east = every patch in polygon { patch.lons.1 <= @east }
+  if @west <= @east { is_past_west and is_short_of_east } else { is_past_west or is_short_of_east }
+}
+
+spec fn Bounds.covers(self, polygon: [Patch]) -> Bool {
+  @arc.covers(polygon)
+    and every patch in polygon { @south <= patch.lats.0 and patch.lats.1 <= @north }
+}
+
+fn extent_of_patches(polygon: [Patch]) -> Extent {
+  claim every arc: Arc { holds(arc, result) == arc.covers(polygon) }
+
+  west = polygon.map(patch => patch.lons.0).min() else panic("the polygon has positions")
+  east = polygon.map(patch => patch.lons.1).max() else panic("the polygon has positions")
+  Extent { west, east }
+}
+
+fn latitudes_of_patches(polygon: [Patch]) -> (Latitude, Latitude) {
+  claim every south: Latitude {
+    every north: Latitude {
+      (every patch in polygon { south <= patch.lats.0 and patch.lats.1 <= north })
+        == (south <= result.0 and result.1 <= north)
+    }
+  }
+
+  range_of(polygon.map(patch => patch.lats))
+}
+
+// Each polygon is given as the positions of all its rings, which may be flat or tangled.
+pub fn Bounds.covering(polygons: [List<Patch>]) -> Bounds {
+  require not polygons.is_empty(), polygons.all(polygon => not polygon.is_empty())
+  claim every polygon in polygons { result.covers(polygon) }
+  claim every other: Bounds {
+    if every polygon in polygons { other.covers(polygon) } { result.is_as_tight_as(other) }
+  }
+
+  (south, north) = range_of(polygons.map(polygon => latitudes_of_patches(polygon)))
+  Bounds { arc: narrowest_arc(polygons.map(polygon => extent_of_patches(polygon))), south, north }
 }
