@@ -44,4 +44,6 @@ pub fn join(input: [u8]) -> Text {
   writing.whole_shapes(done)
 }
 
-pub fn fix(input: [u8]) -> Output { fixing.fix(geometries.parse(input).root()) }
+pub fn fix(input: [u8], adds_boxes: Bool) -> Output {
+  fixing.fix(geometries.parse(input).root(), adds_boxes)
+}

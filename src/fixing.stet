@@ -1,52 +1,59 @@
-// Mends the geometries of a GeoJSON document that need it, and keeps everything else as it is.
+// Mends the geometries of a GeoJSON document that need it, and may give its other polygons boxes.
+// Everything else is kept as it is.
 import json { Node }
+import ./bounds { Bounds }
 import ./geojson
 import ./geometries { kind_of, member }
 import ./mending
-import ./shapes { Refused, SplitShape }
+import ./shapes { Refused }
 import ./verbatim { Object, compact }
 
 // What a command prints, and a message for each geometry that it refused but carried on past.
 pub data Output { text: Text, refusals: List<Text> = [] }
 
-type Fixer { refusals: List<Text> = [], has_mended: Bool = false }
+type Fixer { adds_boxes: Bool, refusals: List<Text> = [], has_mended: Bool = false }
 
-// Returns none if the geometry is to be kept, because it needs no mending or is refused.
-fn Fixer.mend(edit self, geometry: Node, number: Int) -> SplitShape? {
-  if not geometries.needs_mending(geometry) { return none }
+// A geometry as it's to be printed, and the box that it gets.
+data Boxed { geometry: Object, bounds: Bounds }
+
+// Returns none if the geometry is refused.
+fn Fixer.mend(edit self, geometry: Node, number: Int) -> Boxed? {
   shape = mending.split(geometries.polygons(geometry)) catch Refused(refused) {
     @refusals.push("feature {number}: {refused.message}")
     return none
   }
 
   @has_mended = true
-  shape
-}
-
-fn with_pieces(geometry: Node, shape: SplitShape) -> Object {
   var object = Object.of(geometry)
   object.set("type", `"MultiPolygon"`)
   object.set("coordinates", geojson.mended_coordinates(shape))
-  object
+  Boxed { geometry: object, bounds: shape.bounds }
+}
+
+// Returns none if the geometry is to be kept, with any boxes that it has.
+fn Fixer.boxed(edit self, geometry: Node, number: Int) -> Boxed? {
+  if geometries.needs_mending(geometry) { return @mend(geometry, number) }
+  if not @adds_boxes { return none }
+  box = try geometries.box(geometry)
+  Boxed { geometry: Object.of(geometry), bounds: box }
 }
 
 fn Fixer.lone_geometry(edit self, geometry: Node) -> Text {
-  shape = @mend(geometry, 1) else return compact(geometry)
-  var object = with_pieces(geometry, shape)
-  object.set("bbox", geojson.bbox(shape.bounds))
-  object.json()
+  var boxed = @boxed(geometry, 1) else return compact(geometry)
+  boxed.geometry.set("bbox", geojson.bbox(boxed.bounds))
+  boxed.geometry.json()
 }
 
 fn Fixer.feature(edit self, feature: Node, number: Int) -> Text {
   if kind_of(feature) is not :feature { fail feature.error("must be a Feature") }
   geometry = member(feature, "geometry")
   if geometry.value() is :null { return compact(feature) }
-  shape = @mend(geometry, number) else return compact(feature)
+  var boxed = @boxed(geometry, number) else return compact(feature)
 
-  var mended = with_pieces(geometry, shape), object = Object.of(feature)
-  mended.remove("bbox")
-  object.set("geometry", mended.json())
-  object.set("bbox", geojson.bbox(shape.bounds))
+  var object = Object.of(feature)
+  boxed.geometry.remove("bbox")
+  object.set("geometry", boxed.geometry.json())
+  object.set("bbox", geojson.bbox(boxed.bounds))
   object.json()
 }
 
@@ -62,8 +69,8 @@ fn Fixer.collection(edit self, collection: Node) -> Text {
   object.json()
 }
 
-pub fn fix(root: Node) -> Output {
-  var fixer = Fixer {}
+pub fn fix(root: Node, adds_boxes: Bool) -> Output {
+  var fixer = Fixer { adds_boxes }
   text = match kind_of(root) {
     :feature_collection => fixer.collection(root)
     :feature => fixer.feature(root, 1)

@@ -8,7 +8,9 @@ import ./model
 import ./plane { Point }
 import ./sketch { geometry }
 
-fn fixed(text: Str) -> Output { fix(geometries.parse(text).root()) }
+fn fixed(text: Str) -> Output { fix(geometries.parse(text).root(), adds_boxes: false) }
+
+fn with_boxes(text: Str) -> Output { fix(geometries.parse(text).root(), adds_boxes: true) }
 
 const wedge: Str = "[[[170,0],[-170,0],[170,10]]]"
 

@@ -2,8 +2,9 @@
 // only can't be mended fails with Refused.
 import decimal
 import json { Node }
+import ./bounds { Bounds, Patch }
 import ./degrees { Angle, Place }
-import ./grid { Latitude, half_turn }
+import ./grid { Latitude, half_turn, quarter_turn }
 import ./shapes { Refused }
 
 pub table Kind        | word: Str {
@@ -146,4 +147,34 @@ pub fn polygons(geometry: Node) -> List<WrittenPolygon> {
         + "but only a Polygon or a MultiPolygon can be mended",
     }
   }
+}
+
+// It's none if the latitude is beyond ±90°.
+fn patch(position: Node) -> Patch? {
+  written = numbers(position)
+  (west, east) = degrees.read_outward(written.lon, half_turn) else panic("this needs mending")
+  (south, north) = try degrees.read_outward(written.lat, quarter_turn)
+  Patch { lons: (west, east), lats: (south, north) }
+}
+
+// The box of a Polygon or MultiPolygon that needs no mending. It's none for any other type, and if
+// there are no positions or a latitude is beyond ±90°.
+pub fn box(geometry: Node) -> Bounds? {
+  all: List<Node> = match kind_of(geometry) {
+    :polygon => [geometry.at("coordinates")]
+    :multi_polygon => geometry.at("coordinates").items().list()
+    else => return none
+  }
+
+  var covered = List<List<Patch>>()
+  for rings in all {
+    var patches = List<Patch>()
+    for ring in rings.items() {
+      for position in ring.items() { patches.push(try patch(position)) }
+    }
+
+    if not patches.is_empty() { covered.push(patches) }
+  }
+
+  if covered.is_empty() { none } else { Bounds.covering(covered) }
 }

@@ -10,12 +10,17 @@ import ./shapes { Refused }
 // Splits map shapes at the date line, and joins them again. `fix` reads GeoJSON, and the others
 // read JSON in whole millionths of a degree. Each reads standard input if no file is named.
 type Command =
-  | fix(Input)  // mend the GeoJSON geometries that a flat map draws wrongly, and keep the rest
+  | fix(FixOptions)  // mend the GeoJSON geometries that a flat map draws wrongly, and keep the rest
   | split(SplitOptions)  // cut shapes into pieces that a flat map can draw
   | explain(Input)  // say why a flat map draws shapes wrongly, and how they're split
   | join(Input)  // put the pieces that split printed together again
 
 data Input { file: cli.FileOrDash? }
+
+data FixOptions {
+  file: cli.FileOrDash?,
+  boxes: Bool,  // also give the narrowest box to each Polygon or MultiPolygon that needs no mending
+}
 
 data SplitOptions {
   file: cli.FileOrDash?,
@@ -23,6 +28,7 @@ data SplitOptions {
 }
 
 Command is cli.Cli
+FixOptions is cli.Cli { file as "FILE" }
 SplitOptions is cli.Cli { file as "FILE" }
 Input is cli.Cli { file as "FILE" }
 
@@ -30,7 +36,7 @@ fn read(file: cli.FileOrDash?) -> List<u8> { io.reader_or_stdin(file?.path()).re
 
 fn run(command: Command) -> Output {
   text = match command {
-    :fix(options) => return commands.fix(read(options.file))
+    :fix(options) => return commands.fix(read(options.file), options.boxes)
     :split(options) if options.geojson => commands.split_to_geojson(read(options.file))
     :split(options) => commands.split(read(options.file))
     :explain(options) => commands.explain(read(options.file))

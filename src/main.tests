@@ -330,6 +330,8 @@ fn geojson_sample(name: Str) -> Text {
   bytes.utf8_lossy()
 }
 
+fn on_one_line(text: Str) -> Text { text.replace("\n", "") + "\n" }
+
 test "fix mends what needs it and keeps the rest, and then has nothing to change" with scenarios {
   name: Str = each("zones", "rounding", "flat_maps", "short_ways", "full_turns")
   fixed = geojson_sample("{name}.fixed")
@@ -369,6 +371,36 @@ test "fix refuses a band from 0 to 360, and doesn't draw it as a cap" with scena
       + "no width, give both its ends the same longitude\n"
   with_tool(() => {
     expect run_command("fix", input: band) == CommandResult { exit_code: 4, stdout: band, stderr }
+  })
+}
+
+test "fix --boxes gives each polygon that it can a box, and then has nothing to change"
+    with scenarios {
+  name: Str = each("places", "islands", "unchecked")
+  (input, boxed) = (geojson_sample(name), geojson_sample("{name}.boxed"))
+  with_tool(() => {
+    scenarios.write_file("map.geojson", input)
+    expect run_command("fix --boxes map.geojson") == CommandResult { stdout: boxed }
+    expect run_command("fix --boxes", input: boxed) == CommandResult { stdout: boxed }
+    expect run_command("fix map.geojson") == CommandResult { stdout: on_one_line(input) }
+  })
+}
+
+test "fix --boxes leaves other types alone, and polygons that are empty or past a pole"
+    with scenarios {
+  input = geojson_sample("boxless")
+  with_tool(() => {
+    expect run_command("fix --boxes", input: input) == CommandResult { stdout: on_one_line(input) }
+  })
+}
+
+test "fix --boxes mends and refuses as fix does" with scenarios {
+  (input, stdout) = (geojson_sample("mixed"), geojson_sample("mixed.boxed"))
+  with_tool(() => {
+    stderr = run_command("fix", input: input).stderr
+    expect stderr.contains("half the world")
+    expect run_command("fix --boxes", input: input)
+      == CommandResult { exit_code: 4, stdout, stderr }
   })
 }
 
