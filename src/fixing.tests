@@ -35,6 +35,61 @@ test "whatever else a document holds is kept, at each level" (sample: json.Sampl
     == Output { text: after.replace("MINE", mine) + "\n" }
 }
 
+test "--boxes changes only boxes, whatever else a document holds" (sample: json.Sample) {
+  mine = `"\u00e9\ud83d":1.50E+2,"":{"bbox":[]},"":` + sample.tree().json()
+  rest = `"type":"Polygon",MINE,"coordinates":[[[1.50,-0.0,7],[2e0,3.00000001]]]}`
+  start =
+    `{MINE,"bbox":[],"type":"FeatureCollection","features":[{MINE,"type":"Feature","geometry":{`
+  before = start + `"bbox":[],` + rest + ",MINE}],MINE}"
+  after = start + rest + `,MINE,"bbox":[1.5,0,2,3.000001]}],MINE}`
+  expect with_boxes(json.pretty(before.replace("MINE", mine)))
+    == Output { text: after.replace("MINE", mine) + "\n" }
+}
+
+test "a box holds every ring as it's written, up to the edge of the map" {
+  cases: List<(Str, Str)> = [
+    ("[[[[1.0000006,-2.0000004],[2.0000004,-1.0000006]]]]", "[1,-2.000001,2.000001,-1]"),
+    ("[[[[170,90.0000005],[180.00000000000006,80]]]]", "[170,80,180,90]"),
+    ("[[[[-170,0]],[[170,5]]]]", "[-170,0,170,5]"),  // The hole is outside the outer ring.
+    ("[[],[[],[[1,2]]]]", "[1,2,1,2]"),
+    ("[[[[1,2]]],[[[1,2]],[[1,-90.0000006]]]]", `"old"`),
+    ("[[[[1,1e400]]]]", `"old"`),
+    ("[]", `"old"`),
+  ]
+  for (coordinates, box) in cases {
+    rest = `,"type":"MultiPolygon","coordinates":` + coordinates + "}\n"
+    expect with_boxes(`{"bbox":"old"` + rest) == Output { text: `{"bbox":` + box + rest }
+  }
+}
+
+test "islands get the narrowest box, and ties go as they do for pieces" (seed: u64) {
+  var rng = random.new(seed)
+  islands = List.filled_by(rng.between(1, 5), _ => {
+    west = rng.between(-6, 6)
+    (30 * west, 30 * min(west + rng.below(4), 6))
+  })
+
+  var boxes = List<(Int, Bool, Int, Int)>()
+  for west in -180..=180 by 30 {
+    for east in -180..=180 by 30 {
+      parts: List<(Int, Int)> = if west <= east {
+        [(west, east)]
+      } else {
+        [(west, 180), (-180, east)]
+      }
+
+      if islands.all(island => parts.any(part => part.0 <= island.0 and island.1 <= part.1)) {
+        boxes.push((parts.sum(part => part.1 - part.0), west > east, west, east))
+      }
+    }
+  }
+
+  (_, _, west, east) = boxes.sorted()[0]
+  coordinates = json.raw_list(islands.map(island => "[[[{island.0},1],[{island.1},2]]]"))
+  printed = json.parse(with_boxes(geometry("MultiPolygon", coordinates)).text)
+  expect printed.at("bbox").json() == "[{west},1,{east},2]"
+}
+
 test "every box stays if nothing is mended" {
   text =
     `{"type":"FeatureCollection","bbox":[1],"features":[{"type":"Feature","bbox":[2],"geometry":`
@@ -115,6 +170,10 @@ fn is_fixed(edit rng: Rng, polygon: Polygon) -> Bool {
   input = geometry("Polygon", coordinates) + "\n"
   output = fixed(input)
   expect fixed(output.text) == output
+  boxed = with_boxes(input)
+  expect with_boxes(boxed.text) == boxed
+  expect (boxed == output) == geometries.needs_mending(json.parse(input).root())
+
   shape = mending.split([written]) catch _ {
     expect output.text == input
     return false
