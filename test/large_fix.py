@@ -5,13 +5,13 @@ import json
 import os
 import random
 import subprocess
-from decimal import Decimal
+from decimal import ROUND_CEILING, ROUND_FLOOR, Decimal
 
 random.seed(1)
 
 
-def fix(text, exit_code=0):
-    done = subprocess.run([os.environ["PROGRAM"], "fix"], input=text, encoding="utf-8",
+def fix(text, exit_code=0, options=()):
+    done = subprocess.run([os.environ["PROGRAM"], "fix", *options], input=text, encoding="utf-8",
                           capture_output=True, timeout=60)
     assert done.returncode == exit_code, done.stderr[:1000]
     return done
@@ -52,8 +52,22 @@ assert exact(output)["geometry"]["coordinates"] == [[
     [[-180, -90], [-60, -90], [60, -90], [180, -90], [180, -70]]
     + rounded[::-1] + [[-180, -70], [-180, -90]]]]
 assert fix(output).stdout == output
+assert fix(output, options=["--boxes"]).stdout == output
+
+# Many islands on both sides of the seam, which need no mending. Their box is rounded outward.
+islands = [[[[side * random.uniform(150, 180), random.uniform(-20, 20)] for _ in range(3)]]
+           for side in [1, -1] * 50_000]
+text = json.dumps(feature("MultiPolygon", islands))
+expected = exact(text)
+lons, lats = zip(*(position for [ring] in expected["geometry"]["coordinates"] for position in ring))
+sides = [min(lon for lon in lons if lon > 0), min(lats), max(lon for lon in lons if lon < 0), max(lats)]
+expected["bbox"] = [side.quantize(Decimal("1e-6"), way)
+                    for side, way in zip(sides, [ROUND_FLOOR] * 2 + [ROUND_CEILING] * 2)]
+assert exact(fix(text, options=["--boxes"]).stdout) == expected
 
 deep = '{"type":"Feature","geometry":null,"properties":' + "[" * 10**5 + "]" * 10**5 + "}\n"
 assert fix(deep).stdout == deep
+deep = deep.replace("null", '{"type":"Polygon","coordinates":[[[1,2]]]}')
+assert fix(deep, options=["--boxes"]).stdout == deep[:-2] + ',"bbox":[1,2,1,2]}\n'
 for depth, exit_code in [(4_000, 0), (100_000, 1)]:
     fix('{"type":"GeometryCollection","geometries":[' * depth + "]}" * depth, exit_code)
