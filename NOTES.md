@@ -104,6 +104,7 @@ Those about reading the input, and about ending the run, aren't for `fix`, which
 - A mended edge of 180° or more gains a vertex wherever it passes longitude -60° or 60°.
 - A mended feature, or a lone geometry, gets the narrowest box as `bbox`, in the old one's place or else
   last. Any other `bbox` on that geometry is dropped. So is the collection's, if anything was mended.
+  If the feature or lone geometry repeats `bbox`, each gets the new box.
 - With `--boxes`, a Polygon or MultiPolygon that needs no mending gets a box in the same way, unless it's
   in a GeometryCollection. That doesn't count as mending, so the collection's own box stays.
 - For that box, each polygon covers the longitudes from its least to its greatest, in any of its rings,

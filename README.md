@@ -8,6 +8,7 @@ handles holes and rings that circle a pole, and its arithmetic is exact.
     stet build && cp tmp/main tmp/dateline
 
     tmp/dateline fix map.geojson > fixed.geojson        # mend a GeoJSON file as it comes
+    tmp/dateline fix --boxes map.geojson                # the same, and give every polygon a box
     tmp/dateline split examples/wedge.json              # pieces, box, area and explanation
     tmp/dateline split --geojson examples/wedge.json    # the same in degrees, ready for a map
     tmp/dateline explain examples/gallery.json          # just the explanation
@@ -32,11 +33,21 @@ doesn't mend is kept as it's written. If the input isn't GeoJSON, it prints noth
 - A ring's edges from -180° to 180°, or back, go right across the map if it's then valid and doesn't go
   round, so the usual world box, band and Antarctica work. Otherwise they have no width. A ring that's
   valid both ways is refused, unless those edges all lie along poles.
+- Any other 360° edge, such as one from 0° to 360°, has no width. But unless it lies along a pole, its ring
+  is refused if it would be valid, and not go round, with all its 360° edges going right across.
 - A mended feature, or a lone geometry, gets the narrowest box as its `bbox`. Any other on that geometry
   or on the collection is dropped.
 - A geometry that needs mending is refused if it breaks those rules, has a coordinate out of range or a
   height that isn't 0, or is of another type, such as a line. It's kept as it's written, standard error
   gets its feature's number and the reason, and the run goes on.
+
+With `--boxes`, a Polygon or MultiPolygon that needs no mending gets the narrowest box too, in the same
+place, so a map can zoom to a Fiji that's already cut at the seam. Nothing but boxes changes.
+
+- Each polygon covers the longitudes from its least to its greatest, even if it's tangled or flat.
+- The box has four numbers, rounded outward to millionths of a degree, but never past ±180° or ±90°.
+- A geometry with no positions, or with a latitude that rounds to beyond ±90°, is left as it is, with no
+  message. Other types, refused geometries and the collection's own `bbox` are as without `--boxes`.
 
 ## Shapes
 
@@ -83,8 +94,8 @@ A cut that falls between grid lines has its latitude as an exact fraction. The b
 ## Limits
 
 - GeoJSON has no directions, so `fix` takes an edge the short way round, even from 100 to 300, which is
-  160° west. One from -179 to 179 is 2° long, and one from 0 to 360 has no width. If you mean the long way,
-  add vertices along the edge, less than 180° apart.
+  160° west. One from -179 to 179 is 2° long, and one from 0 to 360 has no width, or is refused. If you mean
+  the long way, add vertices along the edge, less than 180° apart.
 - A last vertex that repeats the first, direction and all, is only a copy. It's dropped even if you meant
   it to go right round, which can turn a band into a cap. Start such a ring at another vertex.
 - A shape's polygons aren't compared, so ground that they share counts twice in the area.
@@ -93,7 +104,7 @@ A cut that falls between grid lines has its latitude as an exact fraction. The b
 
 A shape with a million vertices takes about 2 seconds and 500 MB. If every edge crosses the seam, it
 takes about 9 seconds and 1.7 GB. `fix` takes about 3 seconds and 550 MB to mend a million-vertex
-Antarctica, and about 2 seconds and 650 MB for each 100 MB that it keeps.
+Antarctica, and about 2 seconds and 650 MB for each 100 MB that it keeps, or 3 seconds with `--boxes`.
 
 ## How sure it is
 
@@ -121,8 +132,11 @@ anything is written.
 - For `fix`, a line or a ring needs mending just if its rounded longitudes are off the map or 180° or more
   apart along an edge. Wrapping keeps a longitude's meridian. Rounding them, and finding a geometry's lines
   and rings, are only tested.
-- `fix` chooses between a ring's two readings, or refuses it, by the rule above. Making the readings and
-  judging each are only tested.
+- `fix` chooses between a ring's two readings, or refuses it, by the two rules above for 360° edges. Making
+  the readings, judging each, and applying the rules to every ring are only tested.
+- The box that `--boxes` finds covers the rounded positions of each polygon that it's given, and no box that
+  does is narrower, or stops short of it to the south or the north. Finding and rounding those positions,
+  and choosing between boxes that are as narrow, are only tested.
 - No ring of a mended geometry has an edge of 180° or more, or needs mending again, and the vertices that
   an edge gains are exactly on it. Printing them in degrees is only tested.
 
@@ -130,8 +144,8 @@ anything is written.
 didn't, the program would stop and print nothing. The two measurements themselves are only tested.
 
 **Only tested:** assembling cut edges into pieces, keeping each hole with its piece, refusing shapes with
-no clear inside, joining whole polygons, the explanation, reading and writing JSON and GeoJSON, and that
-`fix` keeps whatever it doesn't mend.
+no clear inside, joining whole polygons, the explanation, reading and writing JSON and GeoJSON, that
+`fix` keeps whatever it doesn't mend, that `--boxes` changes only boxes, and that a second run changes nothing.
 - A plain model slices a polygon into cells with exact corners, or says that it has to be refused. The
   pieces and the joined polygons have to have just those cells, and the box has to be theirs.
 - It's compared with random polygons, from world-wide ones to those a few millionths wide at the seam,
@@ -142,7 +156,9 @@ no clear inside, joining whole polygons, the explanation, reading and writing JS
 - For those random polygons and short rings, the cuts that are explained are compared with the pieces, and
   the poles that are said to be held are compared with the model.
 - The ground that `fix` mends, and what it refuses, are compared with the model for the rings that flat
-  maps write, and for every quadrilateral with a bare edge on a small lattice. For random polygons, what it
-  prints is compared with the exact pieces, and fixed again. Random JSON has to come through unchanged.
+  maps write, whatever their middle, and for quadrilaterals with a 360° edge on small lattices. For random
+  polygons, what it prints is compared with the exact pieces, and fixed again, with and without `--boxes`.
+  Random JSON has to come through unchanged.
+- For random islands, the box from `--boxes` is compared with the best of all boxes on a coarse grid.
 - The rest of the explanation, the messages and the pieces that `join` refuses are tested by examples
   alone. Large shapes are measured with Python's fractions, and rounded with its decimals.
