@@ -108,44 +108,56 @@ Antarctica, and about 2 seconds and 650 MB for each 100 MB that it keeps, or 3 s
 
 ## How sure it is
 
-**Proved,** for every call that returns. The proofs start once the JSON has been read, and stop before
-anything is written.
-- A shape is refused if an edge of any of its rings spans half the world and has no direction, and no
-  other shape gets that refusal. Each unwrapped edge reaches its next vertex in the direction given, or
-  else by the short way. No vertex is left out, except a last one that repeats the first.
-- A polygon circles a pole just if its outer ring goes round the world. That's the pole given, or else
-  one on whose side a circling hole is no larger than the ring, or else the only pole touched, or else
-  the smaller side. A tie is refused. That the pieces then lie on that side is only tested.
-- Any other polygon may name only a pole that it holds, and a hole of its that goes round cuts out a held
-  pole. If both are held, that's the pole given, or else the only one that the hole touches, or else its
-  smaller side. A tie is refused. Finding which poles are held is only tested.
-- A polygon with no `pole` is never drawn if its outer ring or a hole goes round, has a bare edge off its
-  own pole, and has a second reading that would be accepted. Nor is one whose outer ring and a hole go
-  round, if that ring's second reading is a mask. A polygon with a `pole` never gets that refusal. Making
-  that reading and judging it are only tested, and so is that other caps are still drawn.
-- Cutting one edge gives the same latitude on both sides of the seam, exactly on that edge, and keeps
-  the area under it. Mending the two parts gives that edge back.
-- Each of a shape's polygons is split. The box holds the outer ring of every piece of them all, and no
-  box that does is narrower, or stops short of it to the south or the north. That those pieces are the
-  shape's ground is only tested.
-- The test of which side of a line a point is on is exact, and can't overflow.
-- For `fix`, a line or a ring needs mending just if its rounded longitudes are off the map or 180° or more
-  apart along an edge. Wrapping keeps a longitude's meridian. Rounding them, and finding a geometry's lines
-  and rings, are only tested.
-- `fix` chooses between a ring's two readings, or refuses it, by the two rules above for 360° edges. Making
-  the readings, judging each, and applying the rules to every ring are only tested.
-- The box that `--boxes` finds covers the rounded positions of each polygon that it's given, and no box that
-  does is narrower, or stops short of it to the south or the north. Finding and rounding those positions,
-  and choosing between boxes that are as narrow, are only tested.
-- No ring of a mended geometry has an edge of 180° or more, or needs mending again, and the vertices that
-  an edge gains are exactly on it. Printing them in degrees is only tested.
+**Proved.** The proofs start once the JSON has been read, and stop before anything is written. They don't
+rule out a crash, and they don't say that a good shape is accepted.
 
-**Checked on every split and join:** the pieces together have exactly the area of the whole. If they
-didn't, the program would stop and print nothing. The two measurements themselves are only tested.
+Edges
+- A shape is refused if an edge spans exactly half the world and has no direction. No other shape gets that
+  refusal.
+- Each edge goes to its next vertex in the direction given, or else by the short way. No vertex is left out,
+  except a last one that repeats the first.
+- A cut has the same latitude on both sides of the seam, lies exactly on its edge, and keeps the area under
+  that edge. Joining the two parts gives the edge back.
+- Telling which side of an edge a point is on is exact, and can't overflow.
+
+Poles. The choice of pole is proved. That the pieces then lie on that side is only tested.
+- A polygon circles a pole just if its outer ring goes round the world. The first of these chooses the pole:
+  its `pole`; the side that has a hole which also goes round; the only pole that the ring touches; the
+  smaller side. A tie is refused.
+- Any other polygon may name only a pole that it holds, and a hole that goes round cuts out a held pole. If
+  both are held, the first of these chooses: the polygon's `pole`; the only pole that the hole touches; the
+  hole's smaller side. A tie is refused. Finding which poles are held is only tested.
+
+Rings with two readings, where a 360° edge could have no width or go right across. The decision is proved.
+Making the two readings, and judging whether each is valid, are only tested.
+- `split` refuses a polygon with no `pole` if a ring goes round, has a bare edge that isn't along the pole
+  inside it, and would be valid without going round if its bare edges went across. It also refuses one whose
+  outer ring and a hole both go round, if that outer ring could be a mask. A polygon with a `pole` gets
+  neither refusal.
+- `fix` chooses a ring's reading, or refuses it, by the two rules for such edges under GeoJSON above. That it
+  does so for every ring, and then draws the reading that it chose, is only tested.
+
+Boxes. Choosing between two that are as narrow is only tested.
+- A shape's box holds every piece of all its polygons. No box that does is narrower or less tall. That those
+  pieces are the shape's ground is only tested.
+- The box from `--boxes` covers each polygon from its least longitude and latitude to its greatest. No box
+  that does is narrower or less tall. Finding the positions and rounding them outward are only tested.
+
+Mending
+- A line or a ring needs mending just if its rounded longitudes are off the map, or 180° or more apart along
+  an edge. Wrapping a longitude keeps its meridian. Rounding, and finding a geometry's lines and rings, are
+  only tested.
+- A mended ring has no edge of 180° or more, so it doesn't need mending again. The vertices that a long edge
+  gains are exactly on it, until printing rounds them to 12 places. That the ring also keeps its own
+  vertices is only tested.
+
+**Checked on every split, mend and join:** a polygon's pieces together have exactly its area. If they didn't,
+the program would stop and print nothing. The two measurements themselves are only tested.
 
 **Only tested:** assembling cut edges into pieces, keeping each hole with its piece, refusing shapes with
-no clear inside, joining whole polygons, the explanation, reading and writing JSON and GeoJSON, that
-`fix` keeps whatever it doesn't mend, that `--boxes` changes only boxes, and that a second run changes nothing.
+no clear inside and accepting the rest, joining whole polygons, the explanation, reading and writing JSON and
+GeoJSON, that `fix` keeps whatever it doesn't mend, that `--boxes` changes only boxes, and that a second run
+changes nothing.
 - A plain model slices a polygon into cells with exact corners, or says that it has to be refused. The
   pieces and the joined polygons have to have just those cells, and the box has to be theirs.
 - It's compared with random polygons, from world-wide ones to those a few millionths wide at the seam,
