@@ -40,3 +40,49 @@ in degrees.
 
 The other gaps that are named did as they say: shared ground counts twice in the area, and a flattened sliver
 is kept.
+
+## 2027-01-08, at 221ff00: one rare bug
+Tried on the built program, where the last review didn't look:
+- Refusals. For 80,000 random polygons at the seam and the poles, `split` accepted just those that a separate
+  Python model of validity did, apart from 90 that it said have two readings, which the model doesn't judge.
+- For the 30,000 that it accepted, the ground, the area, the explanation of each edge and `--geojson` were
+  right. `join` was given their pieces shuffled, reversed, closed and without vertices in straight edges. It
+  kept the ground of all but 6, which it refused for a cut that doesn't continue.
+- 15,000 shapes built from known triangles, with many touching holes, for `split`, `join` and `fix`. The only
+  refusals were for two readings, or for a hole that's just a pole.
+- Shapes that could be slow, of up to 200,000 parts: fans and chains of touching holes, a spiral, nested
+  rings, teeth along the seam or a pole. None took over 8 seconds, nor did a million names or heights.
+- Ways of writing Antarctica, GeoJSON inside `properties`, null and empty members, odd names and command lines.
+
+### Bug
+**`join` panics on valid pieces, where a hole touches a sloping edge that runs right across the map between
+two fractional cuts.** `split` prints a vertex at the touch, so this takes pieces that were written by hand, or
+passed through something that drops vertices from straight edges. These make a strip that winds just over once
+round the world:
+
+    {"shapes":[{"pieces":[
+      {"outer":[[-180000000,"-26000000/3"],[180000000,"178000000/21"],[180000000,"283000000/21"],[2000000,5000000],[-180000000,"-11000000/3"]],
+       "holes":[[[2000000,0],[2000000,1000000],[3000000,1000000]]]},
+      {"outer":[[-180000000,"178000000/21"],[-169000000,9000000],[-169000000,14000000],[-180000000,"283000000/21"]]},
+      {"outer":[[173000000,-9000000],[180000000,"-26000000/3"],[180000000,"-11000000/3"],[173000000,-4000000]]}]}]}
+
+- The right answer is one polygon with one hole, and exit 0. NOTES.md lets rings touch at points, and says that
+  an edge which is touched in its middle gains a vertex there. `join` gives that answer if `[2000000,0]`, which
+  is exactly on the first edge, is written as the first ring's second vertex. It also does so, with no such
+  vertex, for the same strip 1° further west.
+- The program printed `Panic at src/joining.stet:155 "joining changed the area"`, and exited with 101.
+
+### For the owner to decide
+The six above are still open. Vertices are in degrees.
+
+7. **A world box that overshoots the seam becomes a sliver, with no message and exit 0.** This is 1 again, but
+   for edges of more than 360°, such as a raster's outline has. `fix` turns
+   `[[-180.125,-60],[180.125,-60],[180.125,60],[-180.125,60],[-180.125,-60]]` into a strip 0.25° wide. Should
+   such an edge be refused?
+8. **`fix` ignores `crs`.** A plot in metres whose numbers are small enough, such as
+   `[[10,10],[250,10],[250,60],[10,60],[10,10]]` in a collection whose `crs` is EPSG:27700, is moved to run
+   from -110 to 10, with exit 0. RFC 7946 has no `crs`, but older files do. Should another system be refused?
+9. **Rounding a cut can make rings cross,** where README.md warns only of flat slivers. `fix` mends
+   `[[170,0],[190.000033,1.000003],[170,10],[170,0]]` with the hole
+   `[[175.185193,0.25926],[175,2],[174,2],[175.185193,0.25926]]`, and the hole's first vertex is then outside
+   its piece, by less than 10⁻¹² of a degree. A strict reader may refuse that.
