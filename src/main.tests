@@ -374,6 +374,33 @@ test "fix refuses a band from 0 to 360, and doesn't draw it as a cap" with scena
   })
 }
 
+test "fix refuses a raster's outline that overshoots the seam, and doesn't draw it as a sliver"
+    with scenarios {
+  outline = sketch.geometry(
+    "Polygon",
+    "[[[-180.125,-60],[180.125,-60],[180.125,60],[-180.125,60],[-180.125,-60]]]",
+  ) + "\n"
+  stderr =
+    "dateline: feature 1: polygon 1: the edge [-180.125,-60] to [180.125,-60] of the outer ring "
+      + "spans more than 360°\n"
+  with_tool(() => {
+    expect run_command("fix", input: outline)
+      == CommandResult { exit_code: 4, stdout: outline, stderr }
+  })
+}
+
+test "fix refuses an edge of more than 360° in any ring, once it's rounded" with scenarios {
+  stderr =
+    "dateline: feature 1: polygon 1: the edge [180.000001,25] to [-180,20] of the outer ring "
+      + "spans more than 360°\n"
+      + "dateline: feature 2: polygon 1: the edge [-182,2] to [182,2] of hole 1 "
+      + "spans more than 360°\n"
+  with_tool(() => {
+    expect run_command("fix", input: geojson_sample("overlong"))
+      == CommandResult { exit_code: 4, stdout: geojson_sample("overlong.fixed"), stderr }
+  })
+}
+
 test "fix --boxes gives each polygon that it can a box, and then has nothing to change"
     with scenarios {
   name: Str = each("places", "islands", "unchecked")
