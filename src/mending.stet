@@ -105,8 +105,19 @@ fn directed(polygon: WrittenPolygon) -> Polygon {
   Polygon { outer, holes }
 }
 
+spec fn has_overlong_edge(ring: [Place]) -> Bool {
+  any i, from in ring { (next(ring, i).lon - from.lon).abs() > 360_000_000 }
+}
+
+spec fn has_overlong_ring(polygon: WrittenPolygon) -> Bool {
+  has_overlong_edge(polygon.outer) or any hole in polygon.holes { has_overlong_edge(hole) }
+}
+
 pub fn split(take polygons: List<WrittenPolygon>) -> SplitShape {
   require not polygons.is_empty()
+
+  // Wrapping would take a whole turn out of such an edge.
+  claim if any polygon in old polygons { has_overlong_ring(polygon) } { fails }
 
   var all = List<Polygon>()
   for index, polygon in take polygons {

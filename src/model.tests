@@ -311,10 +311,18 @@ fn has_doubtful_full_turn(ring: [Place], slices: [Int]) -> Bool {
   has_one and turns(across) == 0 and is_valid_alone(across, slices)
 }
 
+fn has_overlong_edge(ring: [Place]) -> Bool {
+  for i, from in ring {
+    if (ring[(i + 1) % ring.size].lon - from.lon).abs() > world { return true }
+  }
+
+  false
+}
+
 // The same as `ground`, for a polygon of GeoJSON's.
 pub fn mended_ground(written: WrittenPolygon, slices: [Int]) -> List<Cell>? {
-  if ([written.outer] + written.holes).any(ring => has_doubtful_full_turn(ring, slices)) {
-    return none
+  for ring in [written.outer] + written.holes {
+    if has_overlong_edge(ring) or has_doubtful_full_turn(ring, slices) { return none }
   }
 
   polygon = wrapped(written)
