@@ -2,11 +2,9 @@
 
 ## Open questions
 Vertices here are in degrees. A *bare* edge goes from -180° to 180°, or back, with no direction.
-- **Which way should `--boxes` round?** The ticket says only "rounded to millionths". The geometry stays
-  unrounded, so the nearest millionth could leave some of it outside the box, against rule 5. So the box
-  is rounded outward: longitudes from 1.0000006 to 2.0000004 give 1 and 2.000001. The one exception is a
-  coordinate that's off the map but rounds onto its edge, such as 180.00000000000006. It counts as on the
-  edge, as it does for mending, so the box ends at 180.
+- **Should the tenth case in examples.jsonl now be refused?** It expects a hole with an edge from -175 to 187
+  to be mended. That edge spans 362°, and the ticket refuses any of more than 360° "in any ring", though it
+  doesn't list the case as changed. The ticket is followed, so that case exits with 4.
 
 ## Rules that must always hold
 1. My pieces cover just what my shape covered, and their grid area is exactly its area.
@@ -93,7 +91,10 @@ Those about reading the input, and about ending the run, aren't for `fix`, which
   geometry then needs mending if it has a longitude beyond ±180°, or an edge whose longitudes differ by
   180° or more. A ring's closing edge counts, written or not. A GeometryCollection needs it if a member
   does.
-- Only a Polygon or a MultiPolygon is mended. Longitudes up to ±360° wrap, and edges go the short way.
+- Only a Polygon or a MultiPolygon is mended. Longitudes up to ±360° wrap, and edges of less than 360° go
+  the short way.
+- An edge of more than 360° is refused, even a closing edge that isn't written. That message takes the place
+  of any other about the geometry's rings, but not of one about a position's range or height.
 - A ring's bare edges all go right across the map if it's then valid alone and doesn't go round, and
   otherwise have no width. If it's valid alone both ways it's refused, unless they all lie along poles.
 - Any other edge whose longitudes are 360° apart, such as one from 0° to 360°, has no width. But a ring
@@ -110,9 +111,11 @@ Those about reading the input, and about ending the run, aren't for `fix`, which
 - For that box, each polygon covers the longitudes from its least to its greatest, in any of its rings,
   however flat or tangled. Heights are ignored. A flat polygon on the seam stays on the side where it's
   written, so a box may run from 170° to -180°.
+- That box is rounded outward, so longitudes from 1.0000006 to 2.0000004 give 1 and 2.000001. A coordinate
+  that's off the map but rounds onto its edge, such as 180.00000000000006, counts as on the edge.
 - A geometry with no positions, or with a latitude that rounds to beyond ±90°, gets no box from `--boxes`.
   It keeps its old ones, and there's no message.
 - A refused geometry is kept as written, and so are its feature's members. It gets one line on standard
   error, and the run exits with 4. A lone Feature or geometry is feature 1.
 - Messages give places in degrees, rounded and wrapped, but a position that's out of range or has a
-  height is quoted as it's written, and the ends of a 360° edge aren't wrapped.
+  height is quoted as it's written, and the ends of an edge of 360° or more aren't wrapped.

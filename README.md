@@ -35,6 +35,7 @@ doesn't mend is kept as it's written. If the input isn't GeoJSON, it prints noth
   valid both ways is refused, unless those edges all lie along poles.
 - Any other 360° edge, such as one from 0° to 360°, has no width. But unless it lies along a pole, its ring
   is refused if it would be valid, and not go round, with all its 360° edges going right across.
+- An edge whose longitudes differ by more than 360°, such as one from -180.125 to 180.125, is refused.
 - A mended feature, or a lone geometry, gets the narrowest box as its `bbox`. Any other on that geometry
   or on the collection is dropped.
 - A geometry that needs mending is refused if it breaks those rules, has a coordinate out of range or a
@@ -93,9 +94,9 @@ A cut that falls between grid lines has its latitude as an exact fraction. The b
 
 ## Limits
 
-- GeoJSON has no directions, so `fix` takes an edge the short way round, even from 100 to 300, which is
-  160° west. One from -179 to 179 is 2° long, and one from 0 to 360 has no width, or is refused. If you mean
-  the long way, add vertices along the edge, less than 180° apart.
+- GeoJSON has no directions, so `fix` takes an edge of less than 360° the short way round, even from 100 to
+  300, which is 160° west. So a box from -179.9 to 179.9 becomes a strip 0.2° wide at the seam, with no
+  message. If you mean the long way, add vertices along the edge, less than 180° apart.
 - A last vertex that repeats the first, direction and all, is only a copy. It's dropped even if you meant
   it to go right round, which can turn a band into a cap. Start such a ring at another vertex.
 - A shape's polygons aren't compared, so ground that they share counts twice in the area.
@@ -147,6 +148,7 @@ Mending
 - A line or a ring needs mending just if its rounded longitudes are off the map, or 180° or more apart along
   an edge. Wrapping a longitude keeps its meridian. Rounding, and finding a geometry's lines and rings, are
   only tested.
+- A geometry isn't mended if any of its rings has an edge whose rounded longitudes are more than 360° apart.
 - A mended ring has no edge of 180° or more, so it doesn't need mending again. The vertices that a long edge
   gains are exactly on it, until printing rounds them to 12 places. That the ring also keeps its own
   vertices is only tested.

@@ -116,12 +116,15 @@ fn blurred(edit rng: Rng, angle: Int) -> Text {
   decimal.text(angle * 1000 + rng.between(-499, 499), 9)
 }
 
-// Moves about half of the longitudes past the seam.
+// Moves many of the longitudes past the seam. It seldom makes an edge of more than 360°, or nearly
+// every polygon would be refused for that.
 fn respell(edit rng: Rng, edit ring: List<Place>) {
-  for edit place in ring {
-    if place.lon.abs() != half_turn and rng.chance(0.5) {
-      place.lon += if place.lon > 0 { -full_turn } else { full_turn }
-    }
+  for i in 0..ring.size {
+    if ring[i].lon.abs() == half_turn { continue }
+    lon = ring[i].lon + if ring[i].lon > 0 { -full_turn } else { full_turn }
+    is_overlong =
+      [i - 1, i + 1].any(beside => (ring[beside.floor_mod(ring.size)].lon - lon).abs() > full_turn)
+    if rng.chance(if is_overlong { 0.02 } else { 0.7 }) { ring[i].lon = lon }
   }
 }
 

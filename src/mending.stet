@@ -113,11 +113,34 @@ spec fn has_overlong_ring(polygon: WrittenPolygon) -> Bool {
   has_overlong_edge(polygon.outer) or any hole in polygon.holes { has_overlong_edge(hole) }
 }
 
+fn refuse_overlong_edge(places: [Place], name: RingName) {
+  claim fails == has_overlong_edge(places)
+
+  for i, from in places {
+    to = places[(i + 1) % places.size]
+    if (to.lon - from.lon).abs() > full_turn { fail Refusal.overlong_edge(name, from, to) }
+  }
+}
+
+fn refuse_overlong_rings(polygon: WrittenPolygon) {
+  claim fails == has_overlong_ring(polygon)
+
+  refuse_overlong_edge(polygon.outer, :outer)
+  for index, hole in polygon.holes { refuse_overlong_edge(hole, :hole(index + 1)) }
+}
+
 pub fn split(take polygons: List<WrittenPolygon>) -> SplitShape {
   require not polygons.is_empty()
 
   // Wrapping would take a whole turn out of such an edge.
   claim if any polygon in old polygons { has_overlong_ring(polygon) } { fails }
+
+  // This comes first, because any other fault may only be the result of that wrapping.
+  for index, polygon in polygons {
+    refuse_overlong_rings(polygon) catch refusal {
+      fail Refused.of_polygon(index, refusal, :geojson)
+    }
+  }
 
   var all = List<Polygon>()
   for index, polygon in take polygons {

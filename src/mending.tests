@@ -68,6 +68,22 @@ test "any other 360° edge that isn't bare has no width" {
   expect area_of("350 0, 360 0, 0 0, 10 0, 10 9, 0 9, 360 9, 350 9") == doubled(20 * 9)
 }
 
+test "an edge of more than 360° is refused, even if its ends are only spelled differently" {
+  expect split([written("170 0, 190 0, 190 10, 170 10; -175 2, -175 4, 187 4")]) fails Refused {
+    message: "polygon 1: the edge [-175,4] to [187,4] of hole 1 spans more than 360°",
+  }
+}
+
+test "an edge of more than 360° is reported ahead of any other fault in the geometry" {
+  // Wrapped, the overlong edge would span half the world, as one in the first polygon does.
+  expect split([
+    written("0 0, 180 0, 5 5"),
+    written("0 0, 180 0, 5 5; -270 0, 270 0, 0 9"),
+  ]) fails Refused {
+    message: "polygon 2: the edge [-270,0] to [270,0] of hole 1 spans more than 360°",
+  }
+}
+
 test "a reading that divides the world into equal halves isn't valid" {
   expect area_of("-180 10, 180 10, 60 -5, -60 -5") == doubled(3600)
 }

@@ -27,6 +27,7 @@ pub type Refusal =
   | spike_on_seam(RingName, Position)
   | bare_edge(RingName, Edge)
   | full_turn_edge(RingName, from: Place, to: Place)  // Only GeoJSON can have one that isn't bare.
+  | overlong_edge(RingName, from: Place, to: Place)   // Only GeoJSON can have one.
   | even_halves(RingName)
   | pole_not_circled
   | only_hole_circles(RingName)
@@ -67,6 +68,7 @@ fn Refusal.fault(self, format: Format) -> Text {
     :bare_edge(ring, edge) =>
       "{format.edge(Point.at(edge.from), Point.at(edge.to))} of {ring} can be read two ways"
     :full_turn_edge(ring, from, to) => "the edge {from} to {to} of {ring} can be read two ways"
+    :overlong_edge(ring, from, to) => "the edge {from} to {to} of {ring} spans more than 360°"
     :even_halves(ring) => "{ring} divides the world into equal halves"
     :pole_not_circled => "a pole is given, but the outer ring doesn't go round the world, "
       + "or run all along that pole"
