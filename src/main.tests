@@ -8,6 +8,8 @@ const gallery: Str = embed "../examples/gallery.json"
 const wedge_pieces: Str = embed "../test/wedge.pieces.json"
 const ocean: Str = embed "../examples/ocean.json"
 const ocean_pieces: Str = embed "../test/ocean.pieces.json"
+const wide: Str = embed "../test/wide.json"
+const wide_geojson: Str = embed "../test/wide.geojson"
 
 fn with_tool(scene: fn()) {
   scenarios.run(main, autostart: false, files: [("in", wedge)], scene)
@@ -61,6 +63,14 @@ test "--geojson prints closed rings in degrees" with scenarios {
       == `{"type":"MultiPolygon","coordinates":[`
         + "[[[-180,3.333333333333],[-160,10],[-180,16.666666666667],[-180,3.333333333333]]],"
         + "[[[170,0],[180,3.333333333333],[180,16.666666666667],[170,20],[170,0]]]]}"
+  })
+}
+
+test "--geojson adds vertices to edges of 180° or more, so fix keeps what it prints"
+    with scenarios {
+  with_tool(() => {
+    expect run_command("split --geojson", input: wide) == CommandResult { stdout: wide_geojson }
+    expect run_command("fix", input: wide_geojson) == CommandResult { stdout: wide_geojson }
   })
 }
 
