@@ -186,3 +186,25 @@ test "GeoJSON has every ring of the exact form, closed, and to the nearest 12th 
     check_feature(collection.at("features").item(index), exact.at("shapes").item(index))
   }
 }
+
+// Polygons as wide as the world, whose long edges often end at a fractional cut.
+fn wide_shapes(seed: u64) -> List<Shape> {
+  var grower = Grower { rng: random.new(seed), canvas: Canvas { step: each(1, 15 * degree) } }
+  var all = List<Shape>()
+  for round in 0..6 {
+    var polygon = Polygon { outer: if round % 2 == 0 { [] } else { grower.flat_map_ring() } }
+    for _ in 0..15 {
+      candidate = grower.edited(polygon)
+      if try_split(candidate) is none { continue }
+      polygon = candidate
+      all.push(Shape { name: none, polygons: [polygon] })
+    }
+  }
+
+  all
+}
+
+test "fix finds nothing to mend in what split --geojson prints" (seed: u64) {
+  printed = split_to_geojson(input_for(drawn_shapes(seed) + wide_shapes(seed)))
+  expect fix(printed, adds_boxes: false) == Output { text: printed }
+}
