@@ -23,6 +23,7 @@ Vertices here are in degrees. A *bare* edge goes from -180° to 180°, or back, 
     nothing in what it prints, except boxes.
 12. A mended geometry has my ground, apart from rounding, and no edge of 180° or more.
 13. Fixing what `fix` printed changes nothing, and nor does `fix --boxes` on what that printed.
+14. `fix` finds nothing to mend in what `split --geojson` prints.
 
 ## Other rules
 Those about reading the input, and about ending the run, aren't for `fix`, which has its own below.

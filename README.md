@@ -89,7 +89,8 @@ place, so a map can zoom to a Fiji that's already cut at the seam. Nothing but b
 
 A cut that falls between grid lines has its latitude as an exact fraction. The box crosses the seam if
 `west` is greater than `east`. The area is on the grid, in square millionths of a degree, and may end in
-`.5`. `--geojson` rounds cuts to 12 decimal places of a degree, so `join` reads only the exact form.
+`.5`. `--geojson` rounds cuts to 12 decimal places of a degree, so `join` reads only the exact form. It also
+gives an edge of 180° or more a vertex wherever it passes -60° or 60°, so `fix` finds nothing to mend in it.
 [NOTES.md](NOTES.md) has the finer rules.
 
 ## Limits
@@ -149,9 +150,9 @@ Mending
   an edge. Wrapping a longitude keeps its meridian. Rounding, and finding a geometry's lines and rings, are
   only tested.
 - A geometry isn't mended if any of its rings has an edge whose rounded longitudes are more than 360° apart.
-- A mended ring has no edge of 180° or more, so it doesn't need mending again. The vertices that a long edge
-  gains are exactly on it, until printing rounds them to 12 places. That the ring also keeps its own
-  vertices is only tested.
+- A ring that `fix` mends or `split --geojson` prints has no edge of 180° or more, so it needs no mending. The
+  vertices that a long edge gains are exactly on it, until printing rounds them to 12 places. That the ring
+  also keeps its own vertices is only tested.
 
 **Checked on every split, mend and join:** a polygon's pieces together have exactly its area. If they didn't,
 the program would stop and print nothing. The two measurements themselves are only tested.
@@ -166,7 +167,7 @@ changes nothing.
   with random bands, slit caps and masks as flat maps write them, with holes that go round in those, and
   with every short ring on small lattices at the seam and the poles.
 - For random shapes of several polygons, it's compared with what `split` and `join` print, and
-  `--geojson` is compared with the exact form, point by point.
+  `--geojson` is compared with the exact form, point by point, and has to come through `fix` unchanged.
 - For those random polygons and short rings, the cuts that are explained are compared with the pieces, and
   the poles that are said to be held are compared with the model.
 - The ground that `fix` mends, and what it refuses, are compared with the model for the rings that flat

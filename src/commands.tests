@@ -9,6 +9,7 @@ import ./growing { Canvas, Grower }
 import ./model
 import ./pieces { Piece }
 import ./plane { Fraction, Point }
+import ./printed_rings { check_ring, fine }
 
 // Mostly an island, so that a shape's polygons leave gaps between them. Homes are on a coarse grid,
 // so that gaps are sometimes equal.
@@ -40,6 +41,23 @@ fn drawn_shapes(seed: u64) -> List<Shape> {
     name: if rng.chance(0.5) { "Île \"{index}\"" } else { none },
     polygons: List.filled_by(1 + rng.below(5), _ => drawn_polygon(edit rng)),
   })
+}
+
+// Polygons as wide as the world, whose long edges often end at a fractional cut.
+fn wide_shapes(seed: u64) -> List<Shape> {
+  var grower = Grower { rng: random.new(seed), canvas: Canvas { step: each(1, 15 * degree) } }
+  var all = List<Shape>()
+  for round in 0..6 {
+    var polygon = Polygon { outer: if round % 2 == 0 { [] } else { grower.flat_map_ring() } }
+    for _ in 0..15 {
+      candidate = grower.edited(polygon)
+      if try_split(candidate) is none { continue }
+      polygon = candidate
+      all.push(Shape { name: none, polygons: [polygon] })
+    }
+  }
+
+  all
 }
 
 fn ring_json(ring: [Vertex]) -> Text {
@@ -143,20 +161,6 @@ test "split prints each shape's ground, box and area, and join prints that groun
   }
 }
 
-// Reads degrees, as millionths of the grid's unit.
-fn fine(node: Node) -> Int { node.decimal(-180_000_000_000_000, 180_000_000_000_000, 12) }
-
-fn check_geojson_ring(ring: Node, exact: [Point]) {
-  expect ring.items().count() == exact.size + 1
-  for i, point in exact + [exact[0]] {
-    expect ring.item(i).items().count() == 2
-    expect fine(ring.item(i).item(0)) == point.lon * 1_000_000
-    error = i128(fine(ring.item(i).item(1))) * point.lat.denominator
-      - i128(point.lat.numerator) * 1_000_000
-    expect 2 * error.abs() <= point.lat.denominator
-  }
-}
-
 fn check_feature(feature: Node, exact: Node) {
   expect feature.at("type").text() == "Feature"
   expect feature.at("bbox").items().map(fine)
@@ -173,35 +177,18 @@ fn check_feature(feature: Node, exact: Node) {
   for index, piece in pieces {
     expect coordinates.item(index).items().count() == 1 + piece.holes.size
     for at, ring in [piece.outer] + piece.holes {
-      check_geojson_ring(coordinates.item(index).item(at), ring)
+      check_ring(coordinates.item(index).item(at), ring)
     }
   }
 }
 
 test "GeoJSON has every ring of the exact form, closed, and to the nearest 12th place" (seed: u64) {
-  input = input_for(drawn_shapes(seed))
+  input = input_for(drawn_shapes(seed) + wide_shapes(seed))
   (collection, exact) = (json.parse(split_to_geojson(input)), json.parse(split(input)))
   expect collection.at("features").items().count() == exact.at("shapes").items().count()
   for index in 0..exact.at("shapes").items().count() {
     check_feature(collection.at("features").item(index), exact.at("shapes").item(index))
   }
-}
-
-// Polygons as wide as the world, whose long edges often end at a fractional cut.
-fn wide_shapes(seed: u64) -> List<Shape> {
-  var grower = Grower { rng: random.new(seed), canvas: Canvas { step: each(1, 15 * degree) } }
-  var all = List<Shape>()
-  for round in 0..6 {
-    var polygon = Polygon { outer: if round % 2 == 0 { [] } else { grower.flat_map_ring() } }
-    for _ in 0..15 {
-      candidate = grower.edited(polygon)
-      if try_split(candidate) is none { continue }
-      polygon = candidate
-      all.push(Shape { name: none, polygons: [polygon] })
-    }
-  }
-
-  all
 }
 
 test "fix finds nothing to mend in what split --geojson prints" (seed: u64) {

@@ -26,7 +26,7 @@ fn Fixer.mend(edit self, geometry: Node, number: Int) -> Boxed? {
   @has_mended = true
   var object = Object.of(geometry)
   object.set("type", `"MultiPolygon"`)
-  object.set("coordinates", geojson.mended_coordinates(shape))
+  object.set("coordinates", geojson.coordinates(shape))
   Boxed { geometry: object, bounds: shape.bounds }
 }
 

@@ -5,7 +5,7 @@ import ./degrees { Place }
 import ./grid { Polygon, degree, full_turn, half_turn }
 import ./growing { Canvas, Grower, undirected }
 import ./model
-import ./plane { Point }
+import ./printed_rings { check_ring, fine }
 import ./sketch { geometry }
 
 fn fixed(text: Str) -> Output { fix(geometries.parse(text).root(), adds_boxes: false) }
@@ -86,8 +86,8 @@ test "islands get the narrowest box, and ties go as they do for pieces" (seed: u
 
   (_, _, west, east) = boxes.sorted()[0]
   coordinates = json.raw_list(islands.map(island => "[[[{island.0},1],[{island.1},2]]]"))
-  printed = json.parse(with_boxes(geometry("MultiPolygon", coordinates)).text)
-  expect printed.at("bbox").json() == "[{west},1,{east},2]"
+  output = json.parse(with_boxes(geometry("MultiPolygon", coordinates)).text)
+  expect output.at("bbox").json() == "[{west},1,{east},2]"
 }
 
 test "every box stays if nothing is mended" {
@@ -134,34 +134,6 @@ fn ring_json(edit rng: Rng, ring: [Place]) -> Text {
   )
 }
 
-// Reads degrees, as millionths of the grid's unit.
-fn fine(node: Node) -> i128 { node.decimal(-180_000_000_000_000, 180_000_000_000_000, 12) }
-
-fn is_nearest(printed: i128, above: i128, below: i128) -> Bool {
-  2 * (printed * below - above * 1_000_000).abs() <= below.abs()
-}
-
-// The printed ring has the exact one's points, and any others are on its edges.
-fn check_ring(printed: Node, exact: [Point]) {
-  points = printed.items().map(each => (fine(each.item(0)), fine(each.item(1))))
-  var reached = 0
-  for i, (lon, lat) in points {
-    expect (points[(i + 1) % points.size].0 - lon).abs() < half_turn * 1_000_000
-    to = exact[reached % exact.size]
-    if lon == to.lon * 1_000_000 {
-      expect is_nearest(lat, to.lat.numerator, to.lat.denominator)
-      reached += 1
-    } else {
-      (from, at) = (exact[reached - 1], lon / 1_000_000)
-      expect at.abs() == 60 * degree and (to.lon - from.lon).abs() >= half_turn
-      above = from.lat.numerator * (to.lon - at) + to.lat.numerator * (at - from.lon)
-      expect is_nearest(lat, above, to.lon - from.lon)
-    }
-  }
-
-  expect reached == exact.size + 1
-}
-
 // Returns false if the polygon is refused. Its exact pieces are compared with the model elsewhere.
 fn is_fixed(edit rng: Rng, polygon: Polygon) -> Bool {
   var written = sketch.as_written(polygon)
@@ -190,15 +162,14 @@ fn is_fixed(edit rng: Rng, polygon: Polygon) -> Bool {
   pieces = shape.polygons[0].pieces
   expect document.at("coordinates").items().count() == pieces.size
   for index, piece in pieces {
-    printed = document.at("coordinates").item(index)
-    expect printed.items().count() == piece.rings().size
-    for at, ring in piece.rings() { check_ring(printed.item(at), ring) }
+    rings = document.at("coordinates").item(index)
+    expect rings.items().count() == piece.rings().size
+    for at, ring in piece.rings() { check_ring(rings.item(at), ring) }
   }
 
   ground = model.mended_ground(written, model.meridians([polygon]))
     else panic("this has no ground: {input}")
-  expect document.at("bbox").items().map(side => Int(fine(side)))
-    == model.box(ground).map(side => side * 1_000_000)
+  expect document.at("bbox").items().map(fine) == model.box(ground).map(side => side * 1_000_000)
   true
 }
 

@@ -4,44 +4,10 @@ import ./bounds { Bounds }
 import ./degrees { Angle }
 import ./explaining
 import ./geometries
-import ./grid { Longitude, degree, half_turn }
+import ./grid { Longitude, Position, degree, half_turn }
 import ./pieces { Piece }
 import ./plane { Fraction, Point }
-import ./rings { Edge }
-import ./seam
 import ./shapes { SplitShape }
-
-fn closed_ring(points: [Point]) -> Text {
-  json.raw_list((points + [points[0]]).map(point => degrees.position_text(point.lon, point.lat)))
-}
-
-fn polygon(piece: Piece) -> Text { json.raw_list(piece.rings().map(ring => closed_ring(ring))) }
-
-pub fn bbox(box: Bounds) -> Text {
-  sides: List<Int> = [box.arc.west, box.south, box.arc.east, box.north]
-  json.raw_list(sides.map(degrees.whole_text))
-}
-
-fn feature(shape: SplitShape) -> Text {
-  properties = json.object()
-    .opt_text("name", shape.name)
-    .text("area", shape.area())
-    .texts("explanation", explaining.explain(shape))
-  geometry = json.object()
-    .text("type", "MultiPolygon")
-    .raw_list("coordinates", shape.polygons.flat_map(split => split.pieces.map(polygon)))
-  json.object()
-    .text("type", "Feature")
-    .raw("bbox", bbox(shape.bounds))
-    .object("properties", properties)
-    .object("geometry", geometry)
-    .finish()
-}
-
-pub fn feature_collection(all: [SplitShape]) -> Text {
-  json.object().text("type", "FeatureCollection").raw_list("features", all.map(feature)).finish()
-    + "\n"
-}
 
 // Unlike a Point, it may have a fraction away from the seam.
 data Waypoint { lon: Longitude, lat: Fraction }
@@ -49,13 +15,28 @@ data Waypoint { lon: Longitude, lat: Fraction }
 fn Waypoint.at(point: Point) -> Waypoint { Waypoint { lon: point.lon, lat: point.lat } }
 
 spec fn lies_between(waypoint: Waypoint, from: Point, to: Point) -> Bool {
+  (start, at, end) = (from.lat, waypoint.lat, to.lat)
+  rise_to_waypoint = at.numerator * start.denominator - start.numerator * at.denominator
+  rise_to_end = end.numerator * start.denominator - start.numerator * end.denominator
   min(from.lon, to.lon) < waypoint.lon < max(from.lon, to.lon)
-    and from.lat.is_whole()
-    and to.lat.is_whole()
-    and (waypoint.lat.numerator - from.lat.numerator * waypoint.lat.denominator)
-        * (to.lon - from.lon)
-      == (to.lat.numerator - from.lat.numerator) * (waypoint.lon - from.lon)
-        * waypoint.lat.denominator
+    and rise_to_waypoint * (to.lon - from.lon) * end.denominator
+      == rise_to_end * (waypoint.lon - from.lon) * at.denominator
+}
+
+// The latitude at which the line from a vertex to a point passes a meridian.
+fn latitude_at(start: Position, end: Point, lon: Longitude) -> Fraction {
+  require start.lon != end.lon
+  claim (result.numerator - start.lat * result.denominator) * (end.lon - start.lon)
+      * end.lat.denominator
+    == (end.lat.numerator - start.lat * end.lat.denominator) * (lon - start.lon)
+      * result.denominator
+
+  // In lowest terms, this is the slope of a whole edge even if `end` is a cut, so it fits.
+  slope = Fraction.of_ratio(
+    end.lat.numerator - start.lat * end.lat.denominator,
+    (end.lon - start.lon) * end.lat.denominator,
+  )
+  Fraction(start.lat * slope.denominator + slope.numerator * (lon - start.lon), slope.denominator)
 }
 
 // Where a long edge passes a meridian, if it does.
@@ -63,10 +44,9 @@ fn passing(from: Point, to: Point, lon: Longitude) -> Waypoint? {
   claim if result is some(waypoint) { waypoint.lon == lon and lies_between(waypoint, from, to) }
 
   if not (min(from.lon, to.lon) < lon < max(from.lon, to.lon)) { return none }
-  (some(start), some(end)) =
-    (from.position(), to.position()) else panic("in GeoJSON, only a short edge can cross the seam")
-  edge = Edge { from: start, to: end, span: to.lon - from.lon }
-  Waypoint { lon, lat: seam.latitude_after(edge, (lon - from.lon).abs()) }
+  if from.position() is some(start) { return Waypoint { lon, lat: latitude_at(start, to, lon) } }
+  end = to.position() else panic("an edge is cut at most once")
+  Waypoint { lon, lat: latitude_at(end, from, lon) }
 }
 
 // The vertices that an edge gains, so that it can't be taken to go the other way round.
@@ -99,7 +79,7 @@ fn closed_with_short_edges(ring: [Point]) -> List<Waypoint> {
   closed
 }
 
-fn mended_polygon(piece: Piece) -> Text {
+fn polygon(piece: Piece) -> Text {
   json.raw_list(piece.rings().map(ring => {
     json.raw_list(
       closed_with_short_edges(ring).map(each => degrees.position_text(each.lon, each.lat))
@@ -107,7 +87,31 @@ fn mended_polygon(piece: Piece) -> Text {
   }))
 }
 
-// The coordinates of the MultiPolygon that stands for a shape which was read from GeoJSON.
-pub fn mended_coordinates(shape: SplitShape) -> Text {
-  json.raw_list(shape.polygons.flat_map(split => split.pieces.map(mended_polygon)))
+// The coordinates of the MultiPolygon that stands for a shape.
+pub fn coordinates(shape: SplitShape) -> Text {
+  json.raw_list(shape.polygons.flat_map(split => split.pieces.map(polygon)))
+}
+
+pub fn bbox(box: Bounds) -> Text {
+  sides: List<Int> = [box.arc.west, box.south, box.arc.east, box.north]
+  json.raw_list(sides.map(degrees.whole_text))
+}
+
+fn feature(shape: SplitShape) -> Text {
+  properties = json.object()
+    .opt_text("name", shape.name)
+    .text("area", shape.area())
+    .texts("explanation", explaining.explain(shape))
+  geometry = json.object().text("type", "MultiPolygon").raw("coordinates", coordinates(shape))
+  json.object()
+    .text("type", "Feature")
+    .raw("bbox", bbox(shape.bounds))
+    .object("properties", properties)
+    .object("geometry", geometry)
+    .finish()
+}
+
+pub fn feature_collection(all: [SplitShape]) -> Text {
+  json.object().text("type", "FeatureCollection").raw_list("features", all.map(feature)).finish()
+    + "\n"
 }

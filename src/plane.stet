@@ -19,6 +19,20 @@ pub fn Fraction.new(numerator: Numerator, denominator: Denominator) -> Fraction 
   Fraction { numerator: numerator / common, denominator: denominator / common }
 }
 
+// The same for numbers that only fit once they're in lowest terms.
+pub fn Fraction.of_ratio(above: Int, below: Int) -> Fraction {
+  require below != 0
+  claim result.numerator * below == above * result.denominator
+
+  common = above.gcd(below)
+  (numerator, denominator) = (above / common, below / common)
+  if below > 0 {
+    Fraction { numerator, denominator }
+  } else {
+    Fraction { numerator: -numerator, denominator: -denominator }
+  }
+}
+
 pub fn Fraction.is_whole(self) -> Bool { @denominator == 1 }
 
 pub fn Fraction.is_latitude(self) -> Bool { @numerator.abs() <= quarter_turn * @denominator }

@@ -12,7 +12,7 @@ fn start_longitude(edge: Edge) -> Longitude {
 }
 
 // The edge's latitude once it has gone this far east or west.
-pub fn latitude_after(edge: Edge, distance: Int) -> Fraction {
+fn latitude_after(edge: Edge, distance: Int) -> Fraction {
   width = edge.span.abs()
   Fraction(edge.from.lat * (width - distance) + edge.to.lat * distance, width)
 }
