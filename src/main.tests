@@ -384,6 +384,42 @@ test "fix refuses a band from 0 to 360, and doesn't draw it as a cap" with scena
   })
 }
 
+fn fix_ring(ring: Str) -> CommandResult {
+  run_command("fix", input: sketch.geometry("Polygon", "[{ring}]"))
+}
+
+test "fix mends an Antarctica, a band and the world box that are written from 0 to 360"
+    with scenarios {
+  antarctica = `{"type":"MultiPolygon","coordinates":[[[[-180,-90],[-60,-90],[60,-90],[180,-90],`
+    + "[180,-68.5],[120,-65],[0,-70],[-120,-72],[-180,-68.5],[-180,-90]]]],"
+    + `"bbox":[-180,-90,180,-65]}`
+  cases: List<(Str, Str)> = [
+    (
+      "[[0,-70],[120,-65],[240,-72],[360,-70],[360,-90],[0,-90],[0,-70]]",
+      "[[0,-70],[120,-65],[240,-72],[0,-70]]",
+    ),
+    ("[[0,10],[360,10],[360,20],[0,20],[0,10]]", "[[-180,10],[180,10],[180,20],[-180,20]]"),
+    ("[[0,-90],[360,-90],[360,90],[0,90],[0,-90]]", "[[-180,-90],[180,-90],[180,90],[-180,90]]"),
+  ]
+  with_tool(() => {
+    expect fix_ring(cases[0].0) == CommandResult { stdout: antarctica + "\n" }
+    for (ring, same_ground) in cases {
+      expect fix_ring(ring) == CommandResult { stdout: fix_ring(same_ground).stdout }
+    }
+  })
+}
+
+test "fix mends a band from 0 to 360 that slopes or has a hole, but not one that's twisted"
+    with scenarios {
+  fixed = geojson_sample("from_zero.fixed")
+  input = each(geojson_sample("from_zero"), fixed)
+  with_tool(() => {
+    result = run_command("fix", input: input)
+    expect result.exit_code == 4 and result.stdout == fixed
+    expect result.stderr.lines() is [line] and line.starts_with("dateline: feature 3: polygon 1: ")
+  })
+}
+
 test "fix refuses a raster's outline that overshoots the seam, and doesn't draw it as a sliver"
     with scenarios {
   outline = sketch.geometry(
