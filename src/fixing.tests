@@ -135,10 +135,14 @@ fn ring_json(edit rng: Rng, ring: [Place]) -> Text {
 }
 
 // Returns false if the polygon is refused. Its exact pieces are compared with the model elsewhere.
-fn is_fixed(edit rng: Rng, polygon: Polygon) -> Bool {
+fn is_fixed(edit rng: Rng, polygon: Polygon, is_from_zero: Bool) -> Bool {
   var written = sketch.as_written(polygon)
-  respell(edit rng, edit written.outer)
-  for edit hole in written.holes { respell(edit rng, edit hole) }
+  if is_from_zero {
+    written = model.moved(written, half_turn)
+  } else {
+    respell(edit rng, edit written.outer)
+    for edit hole in written.holes { respell(edit rng, edit hole) }
+  }
 
   all = [written.outer] + written.holes
   coordinates = json.raw_list(all.map(ring => ring_json(edit rng, ring)))
@@ -167,7 +171,7 @@ fn is_fixed(edit rng: Rng, polygon: Polygon) -> Bool {
     for at, ring in piece.rings() { check_ring(rings.item(at), ring) }
   }
 
-  ground = model.mended_ground(written, model.meridians([polygon]))
+  ground = model.mended_ground(written, model.meridians([model.wrapped(written)]))
     else panic("this has no ground: {input}")
   expect document.at("bbox").items().map(fine) == model.box(ground).map(side => side * 1_000_000)
   true
@@ -175,11 +179,12 @@ fn is_fixed(edit rng: Rng, polygon: Polygon) -> Bool {
 
 test "a fixed polygon has its pieces and box, has no long edge, and stays fixed" (seed: u64) {
   var grower = Grower { rng: random.new(seed), canvas: Canvas { step: each(1, 15 * degree) } }
+  is_from_zero = each(false, true)
   for round in 0..6 {
     var grown = Polygon { outer: if round == 0 { [] } else { grower.flat_map_ring() } }
     for _ in 0..15 {
       candidate = undirected(grower.edited(grown))
-      if is_fixed(edit grower.rng, candidate) { grown = candidate }
+      if is_fixed(edit grower.rng, candidate, is_from_zero) { grown = candidate }
     }
   }
 }

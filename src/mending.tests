@@ -112,6 +112,10 @@ fn is_mended(given: WrittenPolygon) -> Bool {
 
   drawn = found.map(each => model.drawn_ground(each, slices) else panic("a piece is tangled"))
   if cells.merged(drawn) != ground { panic("this was given other ground: {given}") }
+  if found.size != cells.count_parts(cells.merged(drawn), wraps: false) {
+    panic("this has a border between its pieces, away from the seam: {given}")
+  }
+
   true
 }
 
@@ -133,6 +137,32 @@ test "every quadrilateral with a 360° edge that isn't bare is mended as the mod
   all = small_worlds.all_rings(places, 2)
     .map(rest => WrittenPolygon { outer: [edge[1]] + rest + [edge[0]] })
   expect 0 < all.count(is_mended) < all.size
+}
+
+test "every quadrilateral from 0 to 360 is mended as the model says, alone or as a hole" {
+  is_hole = each(false, true)
+  all = small_worlds.quadrilaterals_with_a_bare_edge(each(-180, 180) * degree).map(ring => {
+    if is_hole { Polygon { ..polygon(world_box), holes: [ring] } } else { Polygon { outer: ring } }
+  })
+
+  expect 0 < all.count(each => is_mended(model.moved(as_written(each), half_turn))) < all.size
+}
+
+test "what's mended from -180 to 180 is mended from 0 to 360 too, as the model says" (seed: u64) {
+  var grower = Grower { rng: random.new(seed), canvas: Canvas { step: each(1, 15 * degree) } }
+  for _ in 0..8 {
+    var grown = undirected(Polygon { outer: grower.flat_map_ring() }), candidate = grown
+    for _ in 0..8 {
+      is_mended_from_zero = is_mended(model.moved(as_written(candidate), half_turn))
+      if is_mended(as_written(candidate)) {
+        lons = candidate.outer.map(vertex => vertex.position.lon)
+        expect is_mended_from_zero or not (lons.has(-half_turn) and lons.has(half_turn))
+        grown = candidate
+      }
+
+      candidate = undirected(grower.pierced(grown))
+    }
+  }
 }
 
 test "the rings of a map with another middle are mended as the model says" (seed: u64) {

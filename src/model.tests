@@ -319,8 +319,7 @@ fn has_overlong_edge(ring: [Place]) -> Bool {
   false
 }
 
-// The same as `ground`, for a polygon of GeoJSON's.
-pub fn mended_ground(written: WrittenPolygon, slices: [Int]) -> List<Cell>? {
+fn ground_as_written(written: WrittenPolygon, slices: [Int]) -> List<Cell>? {
   for ring in [written.outer] + written.holes {
     if has_overlong_edge(ring) or has_doubtful_full_turn(ring, slices) { return none }
   }
@@ -329,6 +328,28 @@ pub fn mended_ground(written: WrittenPolygon, slices: [Int]) -> List<Cell>? {
   var rings = List<List<Vertex>>()
   for ring in rings_of(polygon) { rings.push(try as_meant(ring, slices)) }
   ground(Polygon { outer: rings[0], holes: copy rings[1..] }, slices)
+}
+
+pub fn moved(written: WrittenPolygon, east: Int) -> WrittenPolygon {
+  all = ([written.outer] + written.holes).map(ring => {
+    ring.map(place => Place { lon: place.lon + east, lat: place.lat })
+  })
+
+  WrittenPolygon { outer: all[0], holes: copy all[1..] }
+}
+
+// The same as `ground`, for a polygon of GeoJSON's.
+pub fn mended_ground(written: WrittenPolygon, slices: [Int]) -> List<Cell>? {
+  if ground_as_written(written, slices) is some(found) { return found }
+
+  lons = ([written.outer] + written.holes).flat_map(ring => ring.map(place => Int(place.lon)))
+  if lons.min() != 0 or lons.max() != world { return none }
+  west_slices = Set.of(slices.map(lon => lon.floor_mod(world) - seam) + [seam]).keys().sorted()
+  west = try ground_as_written(moved(written, -seam), west_slices)
+  cells.merged([west.map(cell => {
+    back = if cell.west < 0 { seam } else { -seam }
+    Cell { ..cell, west: cell.west + back, east: cell.east + back }
+  })])
 }
 
 // The same for a piece. It's none if a hole is outside the piece.
