@@ -5,6 +5,10 @@ Vertices here are in degrees. A *bare* edge goes from -180° to 180°, or back, 
 - **Should the tenth case in examples.jsonl now be refused?** It expects a hole with an edge from -175 to 187
   to be mended. That edge spans 362°, and the ticket refuses any of more than 360° "in any ring", though it
   doesn't list the case as changed. The ticket is followed, so that case exits with 4.
+- **Should a ring's edge from 0 to 360 along a pole go right across, as a bare one does?** It matters if the
+  ring also touches the other pole. `[[0,90],[120,-90],[240,-60],[360,90],[0,90]]` is mended as its smaller
+  side, the south, but 180° further west it's the north side. That goes against rule 12, but the ticket says
+  that what was mended before prints as before, so it does.
 
 ## Rules that must always hold
 1. My pieces cover just what my shape covered, and their grid area is exactly its area.
@@ -21,7 +25,8 @@ Vertices here are in degrees. A *bare* edge goes from -180° to 180°, or back, 
 10. Joining those pieces gives the same ground back, and `split` accepts what `join` prints.
 11. `fix` loses and changes nothing of mine, except mended geometries and their boxes. `--boxes` changes
     nothing in what it prints, except boxes.
-12. A mended geometry has my ground, apart from rounding, and no edge of 180° or more.
+12. A mended geometry has my ground, apart from rounding, whether I wrote it from -180 to 180 or from 0 to
+    360, and no edge of 180° or more.
 13. Fixing what `fix` printed changes nothing, and nor does `fix --boxes` on what that printed.
 14. `fix` finds nothing to mend in what `split --geojson` prints.
 
@@ -102,6 +107,9 @@ Those about reading the input, and about ending the run, aren't for `fix`, which
   with one that doesn't lie along a pole is refused as having two readings, if it's valid alone and doesn't
   go round once all its 360° edges, even bare ones and those along poles, go right across as written.
 - A reading that divides the world into equal halves isn't valid.
+- Each polygon from 0° to 360° gets its own second try, 180° further west, and its holes' longitudes count
+  toward that range. It keeps its vertices, except those on a slit and most at 0° in a straight edge.
+- If the second try fails too, the message is about the polygon where it's written.
 - A height isn't rounded, so it has to be exactly 0. Any number after it counts as a height too.
 - A mended edge of 180° or more gains a vertex wherever it passes longitude -60° or 60°.
 - A mended feature, or a lone geometry, gets the narrowest box as `bbox`, in the old one's place or else

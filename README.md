@@ -35,6 +35,9 @@ doesn't mend is kept as it's written. If the input isn't GeoJSON, it prints noth
   valid both ways is refused, unless those edges all lie along poles.
 - Any other 360° edge, such as one from 0° to 360°, has no width. But unless it lies along a pole, its ring
   is refused if it would be valid, and not go round, with all its 360° edges going right across.
+- A polygon that these rules refuse gets a second try if its longitudes all lie from 0° to 360°, and include
+  both. If they accept it 180° further west, it has that ground, moved back, with no slit or border left along
+  0°. So the world box, band and Antarctica work from 0 to 360 too.
 - An edge whose longitudes differ by more than 360°, such as one from -180.125 to 180.125, is refused.
 - A mended feature, or a lone geometry, gets the narrowest box as its `bbox`. Any other on that geometry
   or on the collection is dropped.
@@ -140,8 +143,8 @@ Making the two readings, and judging whether each is valid, are only tested.
   does so for every ring, and then draws the reading that it chose, is only tested.
 
 Boxes. Choosing between two that are as narrow is only tested.
-- A shape's box holds every piece of all its polygons. No box that does is narrower or less tall. That those
-  pieces are the shape's ground is only tested.
+- A shape's box holds every piece of all its polygons, and a mended geometry's holds all its pieces. No box
+  that does is narrower or less tall. That those pieces are the shape's ground is only tested.
 - The box from `--boxes` covers each polygon from its least longitude and latitude to its greatest. No box
   that does is narrower or less tall. Finding the positions and rounding them outward are only tested.
 
@@ -158,9 +161,9 @@ Mending
 the program would stop and print nothing. The two measurements themselves are only tested.
 
 **Only tested:** assembling cut edges into pieces, keeping each hole with its piece, refusing shapes with
-no clear inside and accepting the rest, joining whole polygons, the explanation, reading and writing JSON and
-GeoJSON, that `fix` keeps whatever it doesn't mend, that `--boxes` changes only boxes, and that a second run
-changes nothing.
+no clear inside and accepting the rest, joining whole polygons, the second try for a polygon from 0 to 360, the
+explanation, reading and writing JSON and GeoJSON, that `fix` keeps whatever it doesn't mend, that `--boxes`
+changes only boxes, and that a second run changes nothing.
 - A plain model slices a polygon into cells with exact corners, or says that it has to be refused. The
   pieces and the joined polygons have to have just those cells, and the box has to be theirs.
 - It's compared with random polygons, from world-wide ones to those a few millionths wide at the seam,
@@ -174,6 +177,8 @@ changes nothing.
   maps write, whatever their middle, and for quadrilaterals with a 360° edge on small lattices. For random
   polygons, what it prints is compared with the exact pieces, and fixed again, with and without `--boxes`.
   Random JSON has to come through unchanged.
+- Those rings and polygons are also written from 0 to 360. One that spans the map and is mended from -180 to
+  180 has to be mended that way too.
 - For random islands, the box from `--boxes` is compared with the best of all boxes on a coarse grid.
 - The rest of the explanation, the messages and the pieces that `join` refuses are tested by examples
   alone. Large shapes are measured with Python's fractions, and rounded with its decimals.

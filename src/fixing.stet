@@ -18,7 +18,7 @@ data Boxed { geometry: Object, bounds: Bounds }
 
 // Returns none if the geometry is refused.
 fn Fixer.mend(edit self, geometry: Node, number: Int) -> Boxed? {
-  shape = mending.split(geometries.polygons(geometry)) catch Refused(refused) {
+  mended = mending.split(geometries.polygons(geometry)) catch Refused(refused) {
     @refusals.push("feature {number}: {refused.message}")
     return none
   }
@@ -26,8 +26,8 @@ fn Fixer.mend(edit self, geometry: Node, number: Int) -> Boxed? {
   @has_mended = true
   var object = Object.of(geometry)
   object.set("type", `"MultiPolygon"`)
-  object.set("coordinates", geojson.coordinates(shape))
-  Boxed { geometry: object, bounds: shape.bounds }
+  object.set("coordinates", geojson.coordinates(mended.pieces))
+  Boxed { geometry: object, bounds: mended.bounds }
 }
 
 // Returns none if the geometry is to be kept, with any boxes that it has.

@@ -153,7 +153,7 @@ fn is_fixed(edit rng: Rng, polygon: Polygon, is_from_zero: Bool) -> Bool {
   expect with_boxes(boxed.text) == boxed
   expect (boxed == output) == geometries.needs_mending(json.parse(input).root())
 
-  shape = mending.split([written]) catch _ {
+  mended = mending.split([written]) catch _ {
     expect output.text == input
     return false
   }
@@ -163,7 +163,7 @@ fn is_fixed(edit rng: Rng, polygon: Polygon, is_from_zero: Bool) -> Bool {
   expect not geometries.needs_mending(document.root())
   if output.text == input { return true }
 
-  pieces = shape.polygons[0].pieces
+  pieces = mended.pieces
   expect document.at("coordinates").items().count() == pieces.size
   for index, piece in pieces {
     rings = document.at("coordinates").item(index)

@@ -87,10 +87,8 @@ fn polygon(piece: Piece) -> Text {
   }))
 }
 
-// The coordinates of the MultiPolygon that stands for a shape.
-pub fn coordinates(shape: SplitShape) -> Text {
-  json.raw_list(shape.polygons.flat_map(split => split.pieces.map(polygon)))
-}
+// The coordinates of the MultiPolygon that stands for these pieces.
+pub fn coordinates(all: [Piece]) -> Text { json.raw_list(all.map(polygon)) }
 
 pub fn bbox(box: Bounds) -> Text {
   sides: List<Int> = [box.arc.west, box.south, box.arc.east, box.north]
@@ -102,7 +100,9 @@ fn feature(shape: SplitShape) -> Text {
     .opt_text("name", shape.name)
     .text("area", shape.area())
     .texts("explanation", explaining.explain(shape))
-  geometry = json.object().text("type", "MultiPolygon").raw("coordinates", coordinates(shape))
+  geometry = json.object()
+    .text("type", "MultiPolygon")
+    .raw_list("coordinates", shape.polygons.flat_map(split => split.pieces.map(polygon)))
   json.object()
     .text("type", "Feature")
     .raw("bbox", bbox(shape.bounds))

@@ -110,6 +110,11 @@ fn mended_ring(ring: Loop) -> Ring {
   Ring { edges: edges[first..] + edges[..first] }
 }
 
+// The rings of each set of faces that hang together, with their area on the left.
+pub fn rings_around(faces: [List<Segment>]) -> List<List<Ring>> {
+  glue(faces).map(face => loops.trace(face, wrapped).map(mended_ring))
+}
+
 fn is_pole_itself(ring: Ring, pole: Pole) -> Bool {
   ring.edges.all(edge => edge.from.lat == pole.lat)
 }
@@ -151,7 +156,7 @@ pub fn join(all: [Piece]) -> List<Polygon> {
 
   area = pieces.doubled_area_left_of(boundary)
   faces = sweep.faces(boundary) catch tangle { fail JoinRefusal.overlapping(tangle) }
-  joined = glue(faces).map(face => polygon_of(loops.trace(face, wrapped).map(mended_ring)))
+  joined = rings_around(faces).map(rings => polygon_of(rings))
   if area != doubled_area(joined) { panic("joining changed the area") }
   joined
 }

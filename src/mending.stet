@@ -1,11 +1,14 @@
 // Splits GeoJSON's polygons, which have no directions to say what their 360° edges mean.
+import ./bounds { Bounds }
 import ./degrees { Place }
 import ./geometries { WrittenPolygon }
 import ./grid { Direction, Pole, Polygon, Vertex, full_turn, half_turn }
+import ./moving
+import ./pieces { Piece }
 import ./refusals { Refusal, RingName }
 import ./regions
 import ./rings { Ring }
-import ./shapes { Refused, Shape, SplitShape }
+import ./shapes { Refused }
 import ./splitting
 
 spec fn may_go_across(ring: Ring) -> Bool {
@@ -129,11 +132,50 @@ fn refuse_overlong_rings(polygon: WrittenPolygon) {
   for index, hole in polygon.holes { refuse_overlong_edge(hole, :hole(index + 1)) }
 }
 
-pub fn split(take polygons: List<WrittenPolygon>) -> SplitShape {
+// The polygon half a turn further west, if its longitudes run from 0 to 360. Its slit, if it has
+// one, is then on the seam.
+fn further_west(polygon: WrittenPolygon) -> WrittenPolygon? {
+  lons = ([polygon.outer] + polygon.holes).flat_map(ring => ring.map(place => Int(place.lon)))
+  if lons.min() != 0 or lons.max() != full_turn { return none }
+  WrittenPolygon {
+    outer: moved_west(polygon.outer),
+    holes: polygon.holes.map(hole => moved_west(hole)),
+  }
+}
+
+fn moved_west(ring: [Place]) -> List<Place> {
+  ring.map(place => Place { ..place, lon: place.lon - half_turn })
+}
+
+// The pieces of a polygon that was refused where it's written, unless that refusal stands.
+fn retried(polygon: WrittenPolygon, index: Int, refusal: Refusal) -> List<Piece> {
+  refused = Refused.of_polygon(index, refusal, :geojson)
+  west = further_west(polygon) else fail refused
+  found = splitting.split(directed(west)) catch _ { fail refused }
+  moving.by_half_turn(found.pieces)
+}
+
+// A polygon once its edges have been read.
+type Reading = to_split(Polygon) | already_split(List<Piece>)
+
+pub data Mended { pieces: List<Piece>, bounds: Bounds }
+
+pub fn split(polygons: [WrittenPolygon]) -> Mended {
   require not polygons.is_empty()
 
   // Wrapping would take a whole turn out of such an edge.
-  claim if any polygon in old polygons { has_overlong_ring(polygon) } { fails }
+  claim if any polygon in polygons { has_overlong_ring(polygon) } { fails }
+
+  // The box is the tightest one around all the pieces.
+  claim if succeeds {
+    every piece in result.pieces { result.bounds.holds(piece) }
+  }
+
+  claim if succeeds {
+    every other: Bounds {
+      if every piece in result.pieces { other.holds(piece) } { result.bounds.is_as_tight_as(other) }
+    }
+  }
 
   // This comes first, because any other fault may only be the result of that wrapping.
   for index, polygon in polygons {
@@ -142,10 +184,23 @@ pub fn split(take polygons: List<WrittenPolygon>) -> SplitShape {
     }
   }
 
-  var all = List<Polygon>()
-  for index, polygon in take polygons {
-    all.push(directed(polygon) catch refusal { fail Refused.of_polygon(index, refusal, :geojson) })
+  var readings = List<Reading>()
+  for index, polygon in polygons {
+    readings.push(Reading.to_split(directed(polygon)) catch refusal {
+      Reading.already_split(retried(polygon, index, refusal))
+    })
   }
 
-  Shape { name: none, polygons: all }.split(:geojson)
+  var all = List<Piece>()
+  for index, reading in take readings {
+    all.append(match take reading {
+      :already_split(found) => found
+      :to_split(polygon) => (splitting.split(polygon).pieces) catch refusal {
+        retried(polygons[index], index, refusal)
+      }
+    })
+  }
+
+  bounds = Bounds.around(all)
+  Mended { pieces: all, bounds }
 }

@@ -3,13 +3,12 @@ import ./cells
 import ./grid { degree }
 import ./growing { Canvas, Grower, undirected }
 import ./model
-import ./pieces { Piece }
 import ./sketch { as_written, doubled, piece, polygon, written }
 import ./small_worlds
 
 const world_box: Str = "-180 -90, 180 -90, 180 90, -180 90"
 
-fn mended(given: WrittenPolygon) -> List<Piece> { split([given]).polygons[0].pieces }
+fn mended(given: WrittenPolygon) -> List<Piece> { split([given]).pieces }
 
 fn pieces_of(text: Str) -> List<Piece> { mended(written(text)) }
 
@@ -86,6 +85,25 @@ test "an edge of more than 360° is reported ahead of any other fault in the geo
 
 test "a reading that divides the world into equal halves isn't valid" {
   expect area_of("-180 10, 180 10, 60 -5, -60 -5") == doubled(3600)
+}
+
+test "a polygon is read further west only if its own longitudes run just from 0 to 360" {
+  band = written("0 10, 120 10, 240 10, 360 10, 360 20, 240 20, 120 20, 0 20")
+  expect split([written("-10 0, 10 0, 0 5"), band]).pieces == [
+    piece("-10 0, 10 0, 0 5"),
+    piece("-180 10, -120 10, 120 10, 180 10, 180 20, 120 20, -120 20, -180 20"),
+  ]
+  expect mended(model.moved(band, each(-1, -full_turn))) fails Refused { .. }
+  expect mended(WrittenPolygon {
+    ..band,
+    holes: [written("-5 12, -9 12, -5 15").outer],
+  }) fails Refused { .. }
+}
+
+test "a polygon from 0 to 360 that can be mended where it's written isn't read further west" {
+  // With no width along the pole, it encloses its smaller side.
+  expect area_of("0 90, 120 -90, 240 -60, 360 90") == doubled(25_200)
+  expect area_of("-180 90, -60 -90, 60 -60, 180 90") == doubled(39_600)
 }
 
 test "the remedies that the messages offer work" {

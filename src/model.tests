@@ -346,10 +346,12 @@ pub fn mended_ground(written: WrittenPolygon, slices: [Int]) -> List<Cell>? {
   if lons.min() != 0 or lons.max() != world { return none }
   west_slices = Set.of(slices.map(lon => lon.floor_mod(world) - seam) + [seam]).keys().sorted()
   west = try ground_as_written(moved(written, -seam), west_slices)
-  cells.merged([west.map(cell => {
-    back = if cell.west < 0 { seam } else { -seam }
-    Cell { ..cell, west: cell.west + back, east: cell.east + back }
-  })])
+  cells.merged([
+    west.map(cell => {
+      back = if cell.west < 0 { seam } else { -seam }
+      Cell { ..cell, west: cell.west + back, east: cell.east + back }
+    }),
+  ])
 }
 
 // The same for a piece. It's none if a hole is outside the piece.

@@ -16,7 +16,18 @@ pub fn Piece.of_face(face: [Segment]) -> Piece {
   Piece { outer, holes }
 }
 
+// A piece for each face, in the order of their first points.
+pub fn of_faces(faces: [List<Segment>]) -> List<Piece> {
+  var found = faces.map(face => Piece.of_face(face))
+  found.sort_with((a, b) => a.outer[0].is_before(b.outer[0]))
+  found
+}
+
 pub fn Piece.rings(self) -> List<List<Point>> { [@outer] + @holes }
+
+pub fn Piece.boundary(self) -> List<Segment> {
+  @rings().flat_map(ring => plane.segments_around(ring))
+}
 
 // Twice the exact area to the left of a boundary, or none if its fractions don't pair up. One
 // piece's area can be a huge fraction. But each latitude counts by the width of the two segments at
@@ -41,7 +52,5 @@ pub fn doubled_area_left_of(boundary: [Segment]) -> i128? {
 
 // The same, for pieces whose rings run as `Piece.of_face` leaves them.
 pub fn doubled_area(pieces: [Piece]) -> i128? {
-  doubled_area_left_of(
-    pieces.flat_map(piece => piece.rings().flat_map(ring => plane.segments_around(ring)))
-  )
+  doubled_area_left_of(pieces.flat_map(piece => piece.boundary()))
 }

@@ -131,9 +131,8 @@ pub fn split(polygon: Polygon) -> Split {
 
   if polygon.pole is none { refuse_second_readings(region) }
 
-  var found = faces_of(region).map(face => Piece.of_face(face))
+  found = pieces.of_faces(faces_of(region))
   if found.is_empty() { fail Refusal.only_holes }
-  found.sort_with((a, b) => a.outer[0].is_before(b.outer[0]))
 
   if pieces.doubled_area(found) != region.doubled_area() { panic("splitting changed the area") }
   Split { region, pieces: found }
