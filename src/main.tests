@@ -8,6 +8,7 @@ const gallery: Str = embed "../examples/gallery.json"
 const wedge_pieces: Str = embed "../test/wedge.pieces.json"
 const ocean: Str = embed "../examples/ocean.json"
 const ocean_pieces: Str = embed "../test/ocean.pieces.json"
+const strip_pieces: Str = embed "../test/strip.pieces.json"
 const wide: Str = embed "../test/wide.json"
 const wide_geojson: Str = embed "../test/wide.geojson"
 
@@ -247,6 +248,26 @@ test "an ocean with Antarctica as a hole is drawn, and is the same once it's joi
 
     again = run_command("split", input: run_command("join", input: ocean_pieces).stdout).stdout
     expect again.cut_text("explanation").0 == ocean_pieces.cut_text("explanation").0
+  })
+}
+
+test "join takes a hole that touches an edge between two fractional cuts as a vertex of that edge"
+    with scenarios {
+  stdout = """
+    \{"shapes": [
+      \{
+        "polygons": [
+          \{"outer":[[-169000000,9000000],[-169000000,14000000,"west"],[2000000,5000000,"west"],[173000000,-4000000],[173000000,-9000000,"east"],[2000000,0,"east"]],"holes":[[[2000000,0],[2000000,1000000],[3000000,1000000]]]}
+        ]
+      }
+    ]}
+
+    """
+  with_vertex =
+    strip_pieces.replace(`],[180000000,"178000000/21"]`, `],[2000000,0],[180000000,"178000000/21"]`)
+  with_tool(() => {
+    expect run_command("join", input: with_vertex) == CommandResult { stdout }
+    expect run_command("join", input: strip_pieces) == CommandResult { stdout }
   })
 }
 
