@@ -29,6 +29,7 @@ Vertices here are in degrees. A *bare* edge goes from -180° to 180°, or back, 
     360, and no edge of 180° or more.
 13. Fixing what `fix` printed changes nothing, and nor does `fix --boxes` on what that printed.
 14. `fix` finds nothing to mend in what `split --geojson` prints.
+15. `join` gives back the ground of my pieces, or refuses them with a message. It never crashes.
 
 ## Other rules
 Those about reading the input, and about ending the run, aren't for `fix`, which has its own below.
@@ -74,6 +75,7 @@ Those about reading the input, and about ending the run, aren't for `fix`, which
   those where a straight edge passes through the seam, writes a direction only where one is needed, and
   always names a circled pole. A band's outer ring is its southern one.
 - `join` reads a piece's rings whichever way they run.
+- `join` refuses an edge that runs right across the map between two fractional cuts, unless a ring touches it.
 - `join` joins only pieces with the same `polygon` number, which is 1 if it's left out. Its messages
   count pieces within that polygon.
 - `join` refuses a fractional cut that has no other half, and pieces that don't add up to `area`, if

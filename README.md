@@ -180,5 +180,7 @@ changes only boxes, and that a second run changes nothing.
 - Those rings and polygons are also written from 0 to 360. One that spans the map and is mended from -180 to
   180 has to be mended that way too.
 - For random islands, the box from `--boxes` is compared with the best of all boxes on a coarse grid.
-- The rest of the explanation, the messages and the pieces that `join` refuses are tested by examples
+- `join` is also given random pieces that are damaged, or lack the vertices in straight edges. It has to give
+  back the model's ground for them, or refuse them.
+- The rest of the explanation, the messages and which pieces `join` refuses are tested by examples
   alone. Large shapes are measured with Python's fractions, and rounded with its decimals.
