@@ -468,6 +468,18 @@ test "fix refuses an edge of more than 360° in any ring, once it's rounded" wit
   })
 }
 
+test "fix says that rounding may be why a speck has no area" with scenarios {
+  input = sketch.geometry(
+    "MultiPolygon",
+    "[[[[170,0],[190,0],[170,10],[170,0]]],[[[1,1],[1.0000004,1],[1,1.0000004],[1,1]]]]",
+  ) + "\n"
+  stderr = "dateline: feature 1: polygon 2: the outer ring has no area, "
+    + "and rounding to millionths of a degree may be why\n"
+  with_tool(() => {
+    expect run_command("fix", input: input) == CommandResult { exit_code: 4, stdout: input, stderr }
+  })
+}
+
 test "fix --boxes gives each polygon that it can a box, and then has nothing to change"
     with scenarios {
   name: Str = each("places", "islands", "unchecked")
