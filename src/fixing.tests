@@ -188,3 +188,25 @@ test "a fixed polygon has its pieces and box, has no long edge, and stays fixed"
     }
   }
 }
+
+test "a ring with no area is blamed on rounding just if rounding moved one of its own positions" {
+  // A speck has six numbers. At most one is moved, and the rest are only spelled at length.
+  (moved, tail) = (each(-1..6), each("0000004", "00000000000000000000001"))
+  numbers = List.filled_by(6, i => "15." + if i == moved { tail } else { "000000000" })
+  speck = json.raw_list(numbers.chunks(2).map(position => json.raw_list(position)))
+
+  around = "[[-1.0000001,10],[30,10],[190,10],[190,20],[30,20],[-1,20]]"
+  band = "[[0,10],[360,10],[360,20],[0,20]]"
+  cases: List<(Text, Str)> = [
+    ("[{wedge},[{speck}]]", "polygon 2: the outer ring"),
+    ("[[{around},{speck}]]", "polygon 1: hole 1"),
+    ("[[{around},[[1,11],[2.0000001,11],[1,12]],{speck}]]", "polygon 1: hole 2"),
+    ("[[{band}],[{speck}]]", "polygon 2: the outer ring"),
+    ("[[{band},{speck}]]", "polygon 1: hole 1"),  // Only the second try gets as far as this hole.
+  ]
+  for (coordinates, ring) in cases {
+    [message] = fixed(geometry("MultiPolygon", coordinates)).refusals else panic("it's refused")
+    blame = "feature 1: {ring} has no area, and rounding to millionths of a degree may be why"
+    expect if moved >= 0 { message == blame } else { not message.contains("rounding") }
+  }
+}
