@@ -111,7 +111,10 @@ Those about reading the input, and about ending the run, aren't for `fix`, which
 - A reading that divides the world into equal halves isn't valid.
 - Each polygon from 0° to 360° gets its own second try, 180° further west, and its holes' longitudes count
   toward that range. It keeps its vertices, except those on a slit and most at 0° in a straight edge.
-- If the second try fails too, the message is about the polygon where it's written.
+- If the second try fails too, the message is about the polygon where it's written, unless that try found
+  a ring with no area that rounding has moved.
+- A ring that rounding leaves with no area isn't dropped, so its geometry is refused. If rounding moved any
+  position of a ring with no area, the message says that this may be why, and offers no other cause or advice.
 - A height isn't rounded, so it has to be exactly 0. Any number after it counts as a height too.
 - A mended edge of 180° or more gains a vertex wherever it passes longitude -60° or 60°.
 - A mended feature, or a lone geometry, gets the narrowest box as `bbox`, in the old one's place or else

@@ -7,10 +7,13 @@ import ./plane { Fraction }
 pub type Angle = Int where -full_turn <= it <= full_turn
 
 // A number in whole millionths: the two that it lies between, or itself twice, and the nearer one.
-data Rounded { below: Int, above: Int, nearest: Angle } where below <= nearest <= above <= below + 1
+pub data Rounded { below: Int, above: Int, nearest: Angle }
+  where below <= nearest <= above <= below + 1
+
+pub fn Rounded.has_moved(self) -> Bool { @below != @above }
 
 // Ties go to even. Returns none if the nearest is beyond ±360°.
-fn round(number: Str) -> Rounded? {
+pub fn round(number: Str) -> Rounded? {
   written = decimal.split(number) else panic("a JSON number is a decimal")
   (digits, scale) = written.significant()
 
@@ -55,7 +58,7 @@ pub fn wrap(angle: Angle) -> Longitude {
 }
 
 // A position of GeoJSON's, which is rounded but not yet wrapped.
-pub data Place { lon: Angle, lat: Latitude }
+pub data Place { lon: Angle, lat: Latitude, was_moved_by_rounding: Bool = false }
 
 pub fn Place.wrapped(self) -> Position { Position { lon: wrap(@lon), lat: @lat } }
 

@@ -3,8 +3,8 @@
 import decimal
 import json { Node }
 import ./bounds { Bounds, Patch }
-import ./degrees { Angle, Place }
-import ./grid { Latitude, half_turn, quarter_turn }
+import ./degrees { Angle, Place, Rounded }
+import ./grid { half_turn, quarter_turn }
 import ./shapes { Refused }
 
 pub table Kind        | word: Str {
@@ -116,13 +116,20 @@ pub fn needs_mending(geometry: Node) -> Bool fails json.Error {
 
 fn place(position: Node) -> Place {
   written = numbers(position)
-  lon = degrees.read(written.lon) else fail refused_at(position, "a longitude is beyond ±360°")
+  lon = degrees.round(written.lon) else fail refused_at(position, "a longitude is beyond ±360°")
   lat = latitude(written.lat) else fail refused_at(position, "a latitude is beyond ±90°")
   if written.has_height { fail refused_at(position, "a height isn't 0") }
-  Place { lon, lat }
+  Place {
+    lon: lon.nearest,
+    lat: lat.nearest,
+    was_moved_by_rounding: lon.has_moved() or lat.has_moved(),
+  }
 }
 
-fn latitude(written: Str) -> Latitude? { Latitude.of(try degrees.read(written)) }
+fn latitude(written: Str) -> Rounded? {
+  rounded = try degrees.round(written)
+  if rounded.nearest.abs() <= quarter_turn { rounded } else { none }
+}
 
 fn refused_at(position: Node, reason: Str) -> Refused {
   Refused { message: "{reason}, at {position.json()}" }

@@ -51,8 +51,10 @@ test "what isn't a geometry fails with its place, even after a part that needs m
 }
 
 test "polygons are rounded, and lose their heights of 0" {
+  var rounded = sketch.written("190 90, -360 0; 180 1")
+  rounded.outer[0].was_moved_by_rounding = true
   expect polygons_in(geometry("Polygon", "[[[190,90.0000005,0],[-360,0,-0.0e5,0]],[[180,1]]]"))
-    == [sketch.written("190 90, -360 0; 180 1")]
+    == [rounded]
   expect polygons_in(geometry("MultiPolygon", "[[],[[[350,1]]]]"))
     == [WrittenPolygon { outer: [] }, sketch.written("350 1")]
 }

@@ -147,11 +147,22 @@ fn moved_west(ring: [Place]) -> List<Place> {
   ring.map(place => Place { ..place, lon: place.lon - half_turn })
 }
 
+// What to say instead, if a refusal is for a ring with no area that rounding has changed.
+fn blamed_on_rounding(refusal: Refusal, polygon: WrittenPolygon) -> Refusal? {
+  :no_area(name) = refusal else return none
+  ring = if name is :hole(number) { polygon.holes[number - 1] } else { polygon.outer }
+  if ring.any(place => place.was_moved_by_rounding) { :no_area_once_rounded(name) } else { none }
+}
+
 // The pieces of a polygon that was refused where it's written, unless that refusal stands.
 fn retried(polygon: WrittenPolygon, index: Int, refusal: Refusal) -> List<Piece> {
-  refused = Refused.of_polygon(index, refusal, :geojson)
+  refused = Refused.of_polygon(index, blamed_on_rounding(refusal, polygon) else refusal, :geojson)
   west = further_west(polygon) else fail refused
-  found = splitting.split(directed(west)) catch _ { fail refused }
+  found = splitting.split(directed(west)) catch again {
+    // The first try may not have got as far as a speck.
+    fail Refused.of_polygon(index, blamed_on_rounding(again, west) else fail refused, :geojson)
+  }
+
   moving.by_half_turn(found.pieces)
 }
 

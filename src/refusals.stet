@@ -32,6 +32,7 @@ pub type Refusal =
   | pole_not_circled
   | only_hole_circles(RingName)
   | no_area(RingName)
+  | no_area_once_rounded(RingName)  // Only GeoJSON is rounded.
   | tangled_ring(RingName, Tangle)
   | misplaced_hole(Tangle)
   | only_holes
@@ -74,6 +75,8 @@ fn Refusal.fault(self, format: Format) -> Text {
       + "or run all along that pole"
     :only_hole_circles(ring) => "{ring} goes round the world, but the outer ring doesn't"
     :no_area(ring) => "{ring} has no area, so it's flat or crosses itself"
+    :no_area_once_rounded(ring) =>
+      "{ring} has no area, and rounding to millionths of a degree may be why"
     :tangled_ring(ring, tangle) => "{ring} crosses or overlaps itself: {describe(tangle, format)}"
     :misplaced_hole(tangle) =>
       "each hole has to lie inside the outer ring and outside the other holes, "
