@@ -109,7 +109,8 @@ gives an edge of 180° or more a vertex wherever it passes -60° or 60°, so `fi
 
 A shape with a million vertices takes about 2 seconds and 500 MB. If every edge crosses the seam, it
 takes about 9 seconds and 1.7 GB. `fix` takes about 3 seconds and 550 MB to mend a million-vertex
-Antarctica, and about 2 seconds and 650 MB for each 100 MB that it keeps, or 3 seconds with `--boxes`.
+Antarctica, or 6 seconds and 700 MB if it's written from 0 to 360. It takes about 2 seconds and 650 MB for
+each 100 MB that it keeps, or 3 seconds with `--boxes`.
 
 ## How sure it is
 

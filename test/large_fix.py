@@ -54,6 +54,22 @@ assert exact(output)["geometry"]["coordinates"] == [[
 assert fix(output).stdout == output
 assert fix(output, options=["--boxes"]).stdout == output
 
+# A band from 0 to 360, with a long coast on each side, and many holes, some across longitude 0.
+def from_zero(ring):
+    return [[round(lon % 360, 6), lat] for lon, lat in ring]
+
+
+south, north = [[[lon / 250, round(lat + random.random(), 6)] for lon in range(-45_000, 45_000)]
+                for lat in [-60, 60]]
+holes = [[[lon - 0.5, lat / 100], [lon + 0.25, lat / 100], [lon - 0.5, (lat + 0.5) / 100]]
+         for lon in [-90, 0, 90] for lat in range(-5000, 5000)]
+slit_on_seam = south + [[180, south[0][1]], [180, north[0][1]]] + north[::-1]
+south, north = [sorted(from_zero(side)) for side in [south, north]]
+slit_at_zero = south + [[360, south[0][1]], [360, north[0][1]]] + north[::-1]
+outputs = [fix(json.dumps({"type": "Polygon", "coordinates": [outer, *map(from_zero, holes)]})).stdout
+           for outer in [slit_on_seam, slit_at_zero]]
+assert '"MultiPolygon"' in outputs[0] and outputs[0] == outputs[1]
+
 # Many islands on both sides of the seam, which need no mending. Their box is rounded outward.
 islands = [[[[side * random.uniform(150, 180), random.uniform(-20, 20)] for _ in range(3)]]
            for side in [1, -1] * 50_000]
