@@ -155,12 +155,12 @@ pub fn join(all: [Piece]) -> List<Polygon> {
   }
 
   faces = sweep.faces(boundary) catch tangle { fail JoinRefusal.overlapping(tangle) }
-  joined = rings_around(faces).map(rings => polygon_of(rings))
 
   // The pieces can't be measured as they're given if a segment runs from one fractional cut to
-  // another. To be joined it had to be touched, and the sweep has given it a vertex there.
+  // another. It can only be joined if it's touched, and then the sweep has given it a vertex.
   area = pieces.doubled_area_left_of(boundary)
     else pieces.doubled_area_left_of(faces.flat_map(face => face))
+  joined = rings_around(faces).map(rings => polygon_of(rings))
   if area != doubled_area(joined) { panic("joining changed the area") }
   joined
 }
