@@ -364,7 +364,7 @@ fn geojson_sample(name: Str) -> Text {
 fn on_one_line(text: Str) -> Text { text.replace("\n", "") + "\n" }
 
 test "fix mends what needs it and keeps the rest, and then has nothing to change" with scenarios {
-  name: Str = each("zones", "rounding", "flat_maps", "short_ways", "full_turns")
+  name: Str = each("zones", "rounding", "flat_maps", "short_ways", "full_turns", "along_poles")
   fixed = geojson_sample("{name}.fixed")
   with_tool(() => {
     scenarios.write_file("map.geojson", geojson_sample(name))
@@ -438,6 +438,18 @@ test "fix mends a band from 0 to 360 that slopes or has a hole, but not one that
     result = run_command("fix", input: input)
     expect result.exit_code == 4 and result.stdout == fixed
     expect result.stderr.lines() is [line] and line.starts_with("dateline: feature 3: polygon 1: ")
+  })
+}
+
+test "fix refuses a hole in the wedge that a ring from 0 to 360 leaves out" with scenarios {
+  input = sketch.geometry(
+    "Polygon",
+    "[[[0,-90],[360,-90],[300,0],[360,90],[0,90],[0,-90]],[[330,0],[340,0],[340,10],[330,0]]]",
+  ) + "\n"
+  stderr = "dateline: feature 1: polygon 1: each hole has to lie inside the outer ring and outside "
+    + "the other holes, but there's no clear inside near [-30,0]\n"
+  with_tool(() => {
+    expect run_command("fix", input: input) == CommandResult { exit_code: 4, stdout: input, stderr }
   })
 }
 
