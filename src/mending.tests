@@ -1,5 +1,5 @@
 import random
-import ./cells
+import ./cells { Cell }
 import ./grid { degree }
 import ./growing { Canvas, Grower, undirected }
 import ./model
@@ -115,6 +115,10 @@ test "the remedies that the messages offer work" {
     == [piece("-180 0, -60 0, 60 0, 180 0, 180 90, -180 90")]
 }
 
+fn ground_of(found: [Piece], slices: [Int]) -> List<Cell> {
+  cells.merged(found.map(each => model.drawn_ground(each, slices) else panic("a piece is tangled")))
+}
+
 // Compares a polygon's pieces with the model, and returns false if it's refused.
 fn is_mended(given: WrittenPolygon) -> Bool {
   slices = model.meridians([model.wrapped(given)])
@@ -128,9 +132,9 @@ fn is_mended(given: WrittenPolygon) -> Bool {
     return false
   }
 
-  drawn = found.map(each => model.drawn_ground(each, slices) else panic("a piece is tangled"))
-  if cells.merged(drawn) != ground { panic("this was given other ground: {given}") }
-  if found.size != cells.count_parts(cells.merged(drawn), wraps: false) {
+  drawn = ground_of(found, slices)
+  if drawn != ground { panic("this was given other ground: {given}") }
+  if found.size != cells.count_parts(drawn, wraps: false) {
     panic("this has a border between its pieces, away from the seam: {given}")
   }
 
@@ -203,6 +207,40 @@ test "the rings that flat maps write are mended as the model says, with any hole
     for _ in 0..8 {
       candidate = undirected(grower.pierced(grown))
       if is_mended(as_written(candidate)) { grown = candidate }
+    }
+  }
+}
+
+// Returns false unless a polygon is mended both where it's written and half a turn further east.
+// This asks the model only what pieces cover, and not how a ring should be read.
+fn is_mended_alike(west: WrittenPolygon) -> Bool {
+  east = model.moved(west, half_turn)
+  (west_pieces, east_pieces) = ((mended(west), mended(east))) catch _ { return false }
+  west_slices = model.opposite_slices(model.meridians([model.wrapped(east)]) + [0])
+  moved_back = model.opposite_ground(ground_of(west_pieces, west_slices))
+  if ground_of(east_pieces, model.opposite_slices(west_slices)) != moved_back {
+    panic("this has other ground further west: {east}")
+  }
+
+  true
+}
+
+test "every quadrilateral has the same ground from 0 to 360 as from -180 to 180, alone or as a hole" {
+  is_hole = each(false, true)
+  all = small_worlds.quadrilaterals_with_a_bare_edge(each(-180, 180) * degree).map(ring => {
+    if is_hole { Polygon { ..polygon(world_box), holes: [ring] } } else { Polygon { outer: ring } }
+  })
+
+  expect all.map(as_written).count(is_mended_alike) > 0
+}
+
+test "a polygon that's grown has the same ground from 0 to 360 as from -180 to 180" (seed: u64) {
+  var grower = Grower { rng: random.new(seed), canvas: Canvas { step: each(1, 30 * degree) } }
+  for _ in 0..8 {
+    var grown = undirected(Polygon { outer: grower.flat_map_ring() }), candidate = grown
+    for _ in 0..8 {
+      if is_mended_alike(as_written(candidate)) { grown = candidate }
+      candidate = undirected(grower.pierced(grown))
     }
   }
 }

@@ -293,22 +293,42 @@ pub fn wrapped(written: WrittenPolygon) -> Polygon {
   }
 }
 
+// A ring with every 360° edge going right across as it's written.
+fn lines_as_written(ring: [Place]) -> List<Line> {
+  vertices = wrapped_ring(ring)
+  List.filled_by(ring.size, i => {
+    after = (i + 1) % ring.size
+    line = lines([vertices[i], vertices[after]])[0]
+    span = ring[after].lon - ring[i].lon
+    if span.abs() == world { Line { ..line, x2: line.x1 + span } } else { line }
+  })
+}
+
+fn is_full_turn_off_poles(line: Line) -> Bool {
+  (line.x2 - line.x1).abs() == world and (line.y1 + line.y2).abs() != 2 * top
+}
+
 // Whether a ring has to be refused for a 360° edge that's neither bare nor along a pole.
 fn has_doubtful_full_turn(ring: [Place], slices: [Int]) -> Bool {
-  vertices = wrapped_ring(ring)
-  var across = List<Line>(), has_one = false
-  for i, from in ring {
-    after = (i + 1) % ring.size
-    var line = lines([vertices[i], vertices[after]])[0]
-    if (ring[after].lon - from.lon).abs() == world {
-      line.x2 = line.x1 + ring[after].lon - from.lon
-      if line.x1.abs() != seam and (line.y1 + line.y2).abs() != 2 * top { has_one = true }
-    }
+  across = lines_as_written(ring)
+  across.any(line => is_full_turn_off_poles(line) and line.x1.abs() != seam)
+    and turns(across) == 0
+    and is_valid_alone(across, slices)
+}
 
-    across.push(line)
+// A ring with the directions of its 360° edges, if they all lie along poles and go right across.
+fn across_along_poles(ring: [Place], slices: [Int]) -> List<Vertex>? {
+  across = lines_as_written(ring)
+  if across.any(is_full_turn_off_poles) { return none }
+  if turns(across) != 0 or not is_valid_alone(across, slices) { return none }
+
+  var meant = wrapped_ring(ring)
+  for i, line in across {
+    if line.x2 - line.x1 == world { meant[i].direction = :east }
+    if line.x1 - line.x2 == world { meant[i].direction = :west }
   }
 
-  has_one and turns(across) == 0 and is_valid_alone(across, slices)
+  meant
 }
 
 fn has_overlong_edge(ring: [Place]) -> Bool {
@@ -320,13 +340,12 @@ fn has_overlong_edge(ring: [Place]) -> Bool {
 }
 
 fn ground_as_written(written: WrittenPolygon, slices: [Int]) -> List<Cell>? {
+  var rings = List<List<Vertex>>()
   for ring in [written.outer] + written.holes {
     if has_overlong_edge(ring) or has_doubtful_full_turn(ring, slices) { return none }
+    rings.push(try (across_along_poles(ring, slices) else as_meant(wrapped_ring(ring), slices)))
   }
 
-  polygon = wrapped(written)
-  var rings = List<List<Vertex>>()
-  for ring in rings_of(polygon) { rings.push(try as_meant(ring, slices)) }
   ground(Polygon { outer: rings[0], holes: copy rings[1..] }, slices)
 }
 
@@ -338,20 +357,28 @@ pub fn moved(written: WrittenPolygon, east: Int) -> WrittenPolygon {
   WrittenPolygon { outer: all[0], holes: copy all[1..] }
 }
 
+// The same meridians half a turn away, with the seam.
+pub fn opposite_slices(slices: [Int]) -> List<Int> {
+  Set.of(slices.map(lon => lon.floor_mod(world) - seam) + [seam]).keys().sorted()
+}
+
+// The same ground half a turn away. No cell may lie across longitude 0.
+pub fn opposite_ground(found: [Cell]) -> List<Cell> {
+  cells.merged([
+    found.map(cell => {
+      back = if cell.west < 0 { seam } else { -seam }
+      Cell { ..cell, west: cell.west + back, east: cell.east + back }
+    }),
+  ])
+}
+
 // The same as `ground`, for a polygon of GeoJSON's.
 pub fn mended_ground(written: WrittenPolygon, slices: [Int]) -> List<Cell>? {
   if ground_as_written(written, slices) is some(found) { return found }
 
   lons = ([written.outer] + written.holes).flat_map(ring => ring.map(place => Int(place.lon)))
   if lons.min() != 0 or lons.max() != world { return none }
-  west_slices = Set.of(slices.map(lon => lon.floor_mod(world) - seam) + [seam]).keys().sorted()
-  west = try ground_as_written(moved(written, -seam), west_slices)
-  cells.merged([
-    west.map(cell => {
-      back = if cell.west < 0 { seam } else { -seam }
-      Cell { ..cell, west: cell.west + back, east: cell.east + back }
-    }),
-  ])
+  opposite_ground(try ground_as_written(moved(written, -seam), opposite_slices(slices)))
 }
 
 // The same for a piece. It's none if a hole is outside the piece.
