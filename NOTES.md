@@ -5,10 +5,6 @@ Vertices here are in degrees. A *bare* edge goes from -180° to 180°, or back, 
 - **Should the tenth case in examples.jsonl now be refused?** It expects a hole with an edge from -175 to 187
   to be mended. That edge spans 362°, and the ticket refuses any of more than 360° "in any ring", though it
   doesn't list the case as changed. The ticket is followed, so that case exits with 4.
-- **Should a ring's edge from 0 to 360 along a pole go right across, as a bare one does?** It matters if the
-  ring also touches the other pole. `[[0,90],[120,-90],[240,-60],[360,90],[0,90]]` is mended as its smaller
-  side, the south, but 180° further west it's the north side. That goes against rule 12, but the ticket says
-  that what was mended before prints as before, so it does.
 
 ## Rules that must always hold
 1. My pieces cover just what my shape covered, and their grid area is exactly its area.
@@ -30,6 +26,8 @@ Vertices here are in degrees. A *bare* edge goes from -180° to 180°, or back, 
 13. Fixing what `fix` printed changes nothing, and nor does `fix --boxes` on what that printed.
 14. `fix` finds nothing to mend in what `split --geojson` prints.
 15. `join` gives back the ground of my pieces, or refuses them with a message. It never crashes.
+16. If a polygon from 0 to 360 is mended, and so is the same one written 180° further west, they have the
+    same ground once it's moved back, apart from rounding.
 
 ## Other rules
 Those about reading the input, and about ending the run, aren't for `fix`, which has its own below.
@@ -103,8 +101,11 @@ Those about reading the input, and about ending the run, aren't for `fix`, which
   the short way.
 - An edge of more than 360° is refused, even a closing edge that isn't written. That message takes the place
   of any other about the geometry's rings, but not of one about a position's range or height.
-- A ring's bare edges all go right across the map if it's then valid alone and doesn't go round, and
-  otherwise have no width. If it's valid alone both ways it's refused, unless they all lie along poles.
+- If a ring's 360° edges all lie along poles, they go right across as written, at any longitudes, if it's
+  then valid alone and doesn't go round. Holes are judged against that ground. Such a ring doesn't go round,
+  so as a hole it doesn't choose the outer ring's pole.
+- In any other ring, the bare edges all go right across the map if it's then valid alone and doesn't go round,
+  and otherwise have no width. If it's valid alone both ways it's refused, unless they all lie along poles.
 - Any other edge whose longitudes are 360° apart, such as one from 0° to 360°, has no width. But a ring
   with one that doesn't lie along a pole is refused as having two readings, if it's valid alone and doesn't
   go round once all its 360° edges, even bare ones and those along poles, go right across as written.

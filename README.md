@@ -30,7 +30,9 @@ doesn't mend is kept as it's written. If the input isn't GeoJSON, it prints noth
 - A Polygon or MultiPolygon is split by the rules for shapes below, and becomes a MultiPolygon of its
   pieces. Longitudes up to ±360° wrap, and heights of 0 are dropped. An edge of 180° or more gains a vertex
   wherever it passes -60° or 60°.
-- A ring's edges from -180° to 180°, or back, go right across the map if it's then valid and doesn't go
+- If a ring's 360° edges all lie along poles, they go right across the map as they're written, at any
+  longitudes, provided that it's then valid and doesn't go round.
+- In any other ring, the edges from -180° to 180°, or back, go right across if it's then valid and doesn't go
   round, so the usual world box, band and Antarctica work. Otherwise they have no width. A ring that's
   valid both ways is refused, unless those edges all lie along poles.
 - Any other 360° edge, such as one from 0° to 360°, has no width. But unless it lies along a pole, its ring
@@ -140,8 +142,8 @@ Making the two readings, and judging whether each is valid, are only tested.
   inside it, and would be valid without going round if its bare edges went across. It also refuses one whose
   outer ring and a hole both go round, if that outer ring could be a mask. A polygon with a `pole` gets
   neither refusal.
-- `fix` chooses a ring's reading, or refuses it, by the two rules for such edges under GeoJSON above. That it
-  does so for every ring, and then draws the reading that it chose, is only tested.
+- `fix` chooses a ring's reading, or refuses it, by each of the three rules for such edges under GeoJSON above.
+  That it applies them in order to every ring, and then draws the reading that it chose, is only tested.
 
 Boxes. Choosing between two that are as narrow is only tested.
 - A shape's box holds every piece of all its polygons, and a mended geometry's holds all its pieces. No box
@@ -179,7 +181,7 @@ changes only boxes, and that a second run changes nothing.
   polygons, what it prints is compared with the exact pieces, and fixed again, with and without `--boxes`.
   Random JSON has to come through unchanged.
 - Those rings and polygons are also written from 0 to 360. One that spans the map and is mended from -180 to
-  180 has to be mended that way too.
+  180 has to be mended that way too, and one that's mended both ways has to have the same ground.
 - For random islands, the box from `--boxes` is compared with the best of all boxes on a coarse grid.
 - `join` is also given random pieces that are damaged, or lack the vertices in straight edges. It has to give
   back the model's ground for them, or refuse them.

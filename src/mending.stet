@@ -69,14 +69,45 @@ fn encloses_ground_as_written(places: [Place]) -> Bool {
   splitting.encloses_ground_without_circling(ring)
 }
 
-spec fn is_doubtful(from: Place, to: Place) -> Bool {
-  (to.lon - from.lon).abs() == 360_000_000
-    and to.lon != -from.lon
-    and not (from.lat == to.lat and to.lat.abs() == 90_000_000)
+spec fn is_full_turn(from: Place, to: Place) -> Bool { (to.lon - from.lon).abs() == 360_000_000 }
+
+spec fn is_polar(from: Place, to: Place) -> Bool {
+  from.lat == to.lat and to.lat.abs() == 90_000_000
 }
 
-// A 360° edge that isn't bare, such as one from 0 to 360, has no width. This refuses a ring in
-// which it could as well go right across.
+fn lies_along_a_pole(from: Place, to: Place) -> Bool {
+  Pole.all.any(pole => from.lat == pole.lat and to.lat == pole.lat)
+}
+
+// Whether the ring's 360° edges all lie along poles, and go right across the map. If they're all
+// bare, that's left to `goes_across`.
+fn goes_across_poles(places: [Place]) -> Bool {
+  claim result
+    == ((any i, from in places {
+      is_full_turn(from, next(places, i)) and from.lon.abs() != 180_000_000
+    })
+      and (every i, from in places {
+        if is_full_turn(from, next(places, i)) { is_polar(from, next(places, i)) }
+      })
+      and encloses_ground_as_written(places))
+
+  var are_all_bare = true
+  for i, from in places {
+    to = places[(i + 1) % places.size]
+    if (to.lon - from.lon).abs() != full_turn { continue }
+    if not lies_along_a_pole(from, to) { return false }
+    if from.lon.abs() != half_turn { are_all_bare = false }
+  }
+
+  not are_all_bare and encloses_ground_as_written(places)
+}
+
+spec fn is_doubtful(from: Place, to: Place) -> Bool {
+  is_full_turn(from, to) and to.lon != -from.lon and not is_polar(from, to)
+}
+
+// Away from the poles, a 360° edge that isn't bare, such as one from 0 to 360, has no width. This
+// refuses a ring in which it could as well go right across.
 fn refuse_full_turn(places: [Place], name: RingName) {
   claim fails
     == ((any i, from in places { is_doubtful(from, next(places, i)) })
@@ -85,13 +116,15 @@ fn refuse_full_turn(places: [Place], name: RingName) {
   for i, from in places {
     to = places[(i + 1) % places.size]
     if (to.lon - from.lon).abs() != full_turn or from.lon.abs() == half_turn { continue }
-    if Pole.all.any(pole => from.lat == pole.lat and to.lat == pole.lat) { continue }
+    if lies_along_a_pole(from, to) { continue }
     if encloses_ground_as_written(places) { fail Refusal.full_turn_edge(name, from, to) }
     return
   }
 }
 
 fn with_directions(places: [Place], name: RingName) -> List<Vertex> {
+  if goes_across_poles(places) { return with_full_turns_across(places) }
+
   vertices = places.map(place => Vertex { position: place.wrapped() })
   ring = regions.unwrap(vertices, name)
   is_across = goes_across(ring, name)

@@ -61,9 +61,24 @@ test "a ring is refused if a 360° edge that isn't bare could go right across" {
   expect directed(written("{world_box}; {band}")) fails :full_turn_edge(:hole(1), _, _)
 }
 
+test "360° edges that all lie along poles go right across at any longitudes, and in holes" {
+  (east, text) = (each(-180, 0, 150, 180) * degree, "-180 90, -60 -90, 60 -60, 180 90")
+
+  // With no width along the pole, this would enclose its smaller side, which is the south.
+  expect pieces.doubled_area(mended(model.moved(written(text), east))) == doubled(39_600)
+  hole = model.moved(written(text), east).outer
+  expect pieces.doubled_area(mended(WrittenPolygon { ..written(world_box), holes: [hole] }))
+    == doubled(25_200)
+  expect area_of("0 -90, 120 -70, 240 -60, 360 -90, 0 -90") == doubled(6000)
+}
+
+test "a bare edge along one pole goes across together with another 360° edge along the other" {
+  expect area_of("-180 -90, 180 -90, 150 0, 190 90, -170 90") == doubled(360 * 180 - 35 * 90)
+}
+
 test "any other 360° edge that isn't bare has no width" {
   expect area_of("0 66, 120 66, 240 66, 360 66, 0 66") == doubled(360 * 24)
-  expect area_of("0 -90, 120 -70, 240 -60, 360 -90, 0 -90") == doubled(6000)
+  expect area_of("350 80, 10 80, 0 90, 360 90") == doubled(100)  // Across, it would go round.
   expect area_of("350 0, 360 0, 0 0, 10 0, 10 9, 0 9, 360 9, 350 9") == doubled(20 * 9)
 }
 
@@ -101,9 +116,10 @@ test "a polygon is read further west only if its own longitudes run just from 0 
 }
 
 test "a polygon from 0 to 360 that can be mended where it's written isn't read further west" {
-  // With no width along the pole, it encloses its smaller side.
-  expect area_of("0 90, 120 -90, 240 -60, 360 90") == doubled(25_200)
-  expect area_of("-180 90, -60 -90, 60 -60, 180 90") == doubled(39_600)
+  // Further west, its slit isn't on the seam.
+  cap = written("0 -10, 90 -10, 180 -10, 180 90, 180 -10, 270 -10, 360 -10")
+  expect pieces.doubled_area(mended(cap)) == doubled(360 * 100)
+  expect mended(model.moved(cap, -half_turn)) fails Refused { .. }
 }
 
 test "the remedies that the messages offer work" {
