@@ -441,6 +441,35 @@ test "fix mends a band from 0 to 360 that slopes or has a hole, but not one that
   })
 }
 
+test "fix points to the real fault in a mask, an Antarctica or a band from 0 to 360"
+    with scenarios {
+  cases: List<(Str, Text)> = [
+    (
+      "[[0,-90],[360,-90],[360,90],[0,90],[0,-90]],[[200,10],[230,20],[230,10],[200,30],[200,10]]",
+      "hole 1 crosses or overlaps itself: "
+        + "the edge [-160,10] to [-130,20] crosses the edge [-130,10] to [-160,30]",
+    ),
+    (
+      "[[0,-70],[100,-60],[120,-70],[100,-70],[120,-60],[240,-72],[360,-70],[360,-90],[0,-90],[0,-70]]",
+      "the outer ring crosses or overlaps itself: "
+        + "the edge [120,-60] to [100,-70] crosses the edge [120,-70] to [100,-60]",
+    ),
+    (
+      "[[0,10],[360,10],[360,20],[0,20],[0,10]],[[10,30],[20,30],[20,40],[10,30]]",
+      "each hole has to lie inside the outer ring and outside the other holes, "
+        + "but there's no clear inside near [10,30]",
+    ),
+  ]
+  with_tool(() => {
+    for (rings, reason) in cases {
+      input = sketch.geometry("Polygon", "[{rings}]") + "\n"
+      stderr = "dateline: feature 1: polygon 1: {reason}\n"
+      expect run_command("fix", input: input)
+        == CommandResult { exit_code: 4, stdout: input, stderr }
+    }
+  })
+}
+
 test "fix refuses a hole in the wedge that a ring from 0 to 360 leaves out" with scenarios {
   input = sketch.geometry(
     "Polygon",
