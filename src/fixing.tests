@@ -197,16 +197,34 @@ test "a ring with no area is blamed on rounding just if rounding moved one of it
 
   around = "[[-1.0000001,10],[30,10],[190,10],[190,20],[30,20],[-1,20]]"
   band = "[[0,10],[360,10],[360,20],[0,20]]"
+  slit_cap = "[[0,10],[90,10],[180,10],[180,90],[180,10],[270,10],[360,10]]"
   cases: List<(Text, Str)> = [
     ("[{wedge},[{speck}]]", "polygon 2: the outer ring"),
     ("[[{around},{speck}]]", "polygon 1: hole 1"),
     ("[[{around},[[1,11],[2.0000001,11],[1,12]],{speck}]]", "polygon 1: hole 2"),
     ("[[{band}],[{speck}]]", "polygon 2: the outer ring"),
     ("[[{band},{speck}]]", "polygon 1: hole 1"),  // Only the second try gets as far as this hole.
+    ("[[{slit_cap},{speck}]]", "polygon 1: hole 1"),  // Only the first try does.
   ]
   for (coordinates, ring) in cases {
     [message] = fixed(geometry("MultiPolygon", coordinates)).refusals else panic("it's refused")
     blame = "feature 1: {ring} has no area, and rounding to millionths of a degree may be why"
     expect if moved >= 0 { message == blame } else { not message.contains("rounding") }
+  }
+}
+
+test "in a polygon from 0 to 360, rounding is blamed for what it flattens, and not for a good ring" {
+  blame = "has no area, and rounding to millionths of a degree may be why"
+  cases: List<(Str, Text)> = [
+    // Further west, this hole doubles back along the seam.
+    ("[[0,66],[120,66],[240,66],[360,66]],[[0,70],[0.0000004,70],[0,71]]", "hole 1 {blame}"),
+    ("[[0,10],[360,10],[360,10.0000004],[0,10.0000004]]", "the outer ring {blame}"),
+    (
+      "[[0,10],[359.9999999,10],[360,20],[0,20]],[[1,11],[4,12],[4,11],[1,13]]",
+      "hole 1 crosses or overlaps itself: the edge [1,11] to [4,12] crosses the edge [4,11] to [1,13]",
+    ),
+  ]
+  for (rings, reason) in cases {
+    expect fixed(geometry("Polygon", "[{rings}]")).refusals == ["feature 1: polygon 1: {reason}"]
   }
 }

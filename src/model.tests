@@ -294,7 +294,7 @@ pub fn wrapped(written: WrittenPolygon) -> Polygon {
 }
 
 // A ring with every 360° edge going right across as it's written.
-fn lines_as_written(ring: [Place]) -> List<Line> {
+pub fn lines_as_written(ring: [Place]) -> List<Line> {
   vertices = wrapped_ring(ring)
   List.filled_by(ring.size, i => {
     after = (i + 1) % ring.size

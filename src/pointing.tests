@@ -1,0 +1,112 @@
+// Checks the reasons that polygons from 0 to 360 are given, and the places that those point to.
+import decimal
+import random
+import ./cells { seam, with_copies, world }
+import ./geometries { WrittenPolygon }
+import ./grid { Polygon, degree }
+import ./growing { Canvas, Grower, on_map, undirected }
+import ./mending
+import ./model
+import ./shapes { Refused }
+import ./sketch { as_written, polygon }
+import ./small_worlds
+
+// A place in a message. Its latitude is in millionths of the grid's unit, since it may be a cut's.
+data Spot { lon: Int, fine_lat: Int }
+
+// There are words before and after each place.
+data Message { words: List<Text>, spots: List<Spot> }
+
+fn Message.read(text: Str) -> Message {
+  parts = text.split_in(ascii_set("[]")).list()
+  var message = Message { words: [], spots: [] }
+  for i, part in parts {
+    if i % 2 == 0 {
+      message.words.push(part)
+    } else {
+      (lon, some(lat)) = part.cut(',') else panic("a place has two numbers")
+      message.spots.push(Spot {
+        lon: decimal.read(lon, 6) else panic("a longitude is on the grid"),
+        fine_lat: decimal.read(lat, 12) else panic("a latitude has at most 12 places"),
+      })
+    }
+  }
+
+  message
+}
+
+fn refusal_of(given: WrittenPolygon) -> Message? {
+  _ = mending.split([given]) catch Refused(refused) { return Message.read(refused.message) }
+  none
+}
+
+// Whether a place ends an edge that would seem to go the other way round if it were wrapped.
+fn Message.ends_long_edge(self, at: Int) -> Bool {
+  [at - 1, at].any(start => {
+    @words[start + 1] == " to " and (@spots[start + 1].lon - @spots[start].lon).abs() > seam
+  })
+}
+
+fn Message.moved_back(self) -> Message {
+  Message {
+    words: @words.map(words => words.replace("the seam", "longitude 0")),
+    spots: List.filled_by(@spots.size, i => {
+      lon = @spots[i].lon + seam
+      Spot { ..@spots[i], lon: if @ends_long_edge(i) { lon } else { on_map(lon) } }
+    }),
+  }
+}
+
+// Whether it's on one of the polygon's edges, whichever way those of 360° are read.
+fn Spot.is_on(self, given: WrittenPolygon) -> Bool {
+  edges = ([given.outer] + given.holes).flat_map(ring => model.lines_as_written(ring))
+  flattened = edges
+    .filter(line => (line.x2 - line.x1).abs() == world)
+    .map(line => cells.Line { ..line, x2: line.x1 })
+  with_copies(edges + flattened).any(line => {
+    (width, rise) = (line.x2 - line.x1, (line.y2 - line.y1) * 1_000_000)
+    miss = width * (@fine_lat - line.y1 * 1_000_000) - rise * (@lon - line.x1)
+    min(line.x1, line.x2) <= @lon <= max(line.x1, line.x2)
+      and min(line.y1, line.y2) * 1_000_000 <= @fine_lat <= max(line.y1, line.y2) * 1_000_000
+      and 2 * miss.abs() <= width.abs()
+  })
+}
+
+// Returns false if the polygon is mended once it's written half a turn further east.
+fn is_refused_from_zero(given: Polygon) -> Bool {
+  west = as_written(given)
+  east = model.moved(west, seam)
+  message = refusal_of(east) else return false
+  for spot in message.spots {
+    if not spot.is_on(east) { panic("{spot} isn't on {east}") }
+  }
+
+  lons = model.rings_of(given).flat_map(ring => ring.map(vertex => Int(vertex.position.lon)))
+  if lons.has(-seam) and lons.has(seam) { expect refusal_of(west)?.moved_back() == message }
+  true
+}
+
+test "every quadrilateral from 0 to 360 that's refused has its reason from further west" {
+  around: Str? =
+    each(none, "-180 -90, 180 -90, 180 90, -180 90", "-180 20, 180 20, 180 90, -180 90")
+  all = small_worlds.quadrilaterals_with_a_bare_edge(each(-180, 180) * degree).map(ring => {
+    if around is some(outer) {
+      Polygon { ..polygon(outer), holes: [ring] }
+    } else {
+      Polygon { outer: ring }
+    }
+  })
+
+  expect all.count(is_refused_from_zero) > 0
+}
+
+test "a grown polygon from 0 to 360 that's refused has its reason from further west" (seed: u64) {
+  var grower = Grower { rng: random.new(seed), canvas: Canvas { step: each(1, 15 * degree) } }
+  for _ in 0..8 {
+    var grown = undirected(Polygon { outer: grower.flat_map_ring() }), candidate = grown
+    for _ in 0..12 {
+      if not is_refused_from_zero(candidate) { grown = candidate }
+      candidate = undirected(grower.pierced(grown))
+    }
+  }
+}
