@@ -28,6 +28,7 @@ Vertices here are in degrees. A *bare* edge goes from -180° to 180°, or back, 
 15. `join` gives back the ground of my pieces, or refuses them with a message. It never crashes.
 16. If a polygon from 0 to 360 is mended, and so is the same one written 180° further west, they have the
     same ground once it's moved back, apart from rounding.
+17. A place in a message is a place on my polygon, and never one half a world away.
 
 ## Other rules
 Those about reading the input, and about ending the run, aren't for `fix`, which has its own below.
@@ -112,8 +113,10 @@ Those about reading the input, and about ending the run, aren't for `fix`, which
 - A reading that divides the world into equal halves isn't valid.
 - Each polygon from 0° to 360° gets its own second try, 180° further west, and its holes' longitudes count
   toward that range. It keeps its vertices, except those on a slit and most at 0° in a straight edge.
-- If the second try fails too, the message is about the polygon where it's written, unless that try found
-  a ring with no area that rounding has moved.
+- If the second try fails too, its reason is given, with each place moved back and "longitude 0" for the seam.
+  But the first try's stands if it blames rounding for a ring that has no 360° edge, such as a speck.
+- That reason may name just part of an edge, which ends where it passes 0° or is touched. The ends of a part
+  that's more than 180° wide aren't wrapped.
 - A ring that rounding leaves with no area isn't dropped, so its geometry is refused. If rounding moved any
   position of a ring with no area, the message says that this may be why, and offers no other cause or advice.
 - A height isn't rounded, so it has to be exactly 0. Any number after it counts as a height too.

@@ -39,7 +39,8 @@ doesn't mend is kept as it's written. If the input isn't GeoJSON, it prints noth
   is refused if it would be valid, and not go round, with all its 360° edges going right across.
 - A polygon that these rules refuse gets a second try if its longitudes all lie from 0° to 360°, and include
   both. If they accept it 180° further west, it has that ground, moved back, with no slit or border left along
-  0°. So the world box, band and Antarctica work from 0 to 360 too.
+  0°. So the world box, band and Antarctica work from 0 to 360 too. If they refuse it there as well, it gets
+  that reason, with each place moved back.
 - An edge whose longitudes differ by more than 360°, such as one from -180.125 to 180.125, is refused.
 - A mended feature, or a lone geometry, gets the narrowest box as its `bbox`. Any other on that geometry
   or on the collection is dropped.
@@ -164,9 +165,9 @@ Mending
 the program would stop and print nothing. The two measurements themselves are only tested.
 
 **Only tested:** assembling cut edges into pieces, keeping each hole with its piece, refusing shapes with
-no clear inside and accepting the rest, joining whole polygons, the second try for a polygon from 0 to 360, the
-explanation, reading and writing JSON and GeoJSON, that `fix` keeps whatever it doesn't mend, that `--boxes`
-changes only boxes, and that a second run changes nothing.
+no clear inside and accepting the rest, joining whole polygons, the second try for a polygon from 0 to 360 and
+its messages, the explanation, reading and writing JSON and GeoJSON, that `fix` keeps whatever it doesn't mend,
+that `--boxes` changes only boxes, and that a second run changes nothing.
 - A plain model slices a polygon into cells with exact corners, or says that it has to be refused. The
   pieces and the joined polygons have to have just those cells, and the box has to be theirs.
 - It's compared with random polygons, from world-wide ones to those a few millionths wide at the seam,
@@ -181,9 +182,10 @@ changes only boxes, and that a second run changes nothing.
   polygons, what it prints is compared with the exact pieces, and fixed again, with and without `--boxes`.
   Random JSON has to come through unchanged.
 - Those rings and polygons are also written from 0 to 360. One that spans the map and is mended from -180 to
-  180 has to be mended that way too, and one that's mended both ways has to have the same ground.
+  180 has to be mended that way too, and one that's mended both ways has to have the same ground. One that's
+  refused both ways has to get the same reason, with its places moved back and lying on its own edges.
 - For random islands, the box from `--boxes` is compared with the best of all boxes on a coarse grid.
 - `join` is also given random pieces that are damaged, or lack the vertices in straight edges. It has to give
   back the model's ground for them, or refuse them.
-- The rest of the explanation, the messages and which pieces `join` refuses are tested by examples
+- The rest of the explanation, other messages and which pieces `join` refuses are tested by examples
   alone. Large shapes are measured with Python's fractions, and rounded with its decimals.

@@ -180,20 +180,32 @@ fn moved_west(ring: [Place]) -> List<Place> {
   ring.map(place => Place { ..place, lon: place.lon - half_turn })
 }
 
-// What to say instead, if a refusal is for a ring with no area that rounding has changed.
-fn blamed_on_rounding(refusal: Refusal, polygon: WrittenPolygon) -> Refusal? {
-  :no_area(name) = refusal else return none
-  ring = if name is :hole(number) { polygon.holes[number - 1] } else { polygon.outer }
-  if ring.any(place => place.was_moved_by_rounding) { :no_area_once_rounded(name) } else { none }
+fn ring_called(name: RingName, polygon: WrittenPolygon) -> [Place] {
+  if name is :hole(number) { polygon.holes[number - 1] } else { polygon.outer }
 }
 
-// The pieces of a polygon that was refused where it's written, unless that refusal stands.
+// Blames rounding, if a refusal is for a ring with no area that rounding has changed.
+fn with_blame(refusal: Refusal, polygon: WrittenPolygon) -> Refusal {
+  :no_area(name) = refusal else return refusal
+  was_moved = ring_called(name, polygon).any(place => place.was_moved_by_rounding)
+  if was_moved { :no_area_once_rounded(name) } else { refusal }
+}
+
+// Whether rounding is blamed for a ring that has no area further west either. A ring with a 360°
+// edge may only lack area because that edge was given no width.
+fn is_about_speck(refusal: Refusal, polygon: WrittenPolygon) -> Bool {
+  :no_area_once_rounded(name) = refusal else return false
+  with_full_turns_across(ring_called(name, polygon)).all(vertex => vertex.direction is none)
+}
+
+// The pieces of a polygon that was refused where it's written, unless it's refused for good.
 fn retried(polygon: WrittenPolygon, index: Int, refusal: Refusal) -> List<Piece> {
-  refused = Refused.of_polygon(index, blamed_on_rounding(refusal, polygon) else refusal, :geojson)
-  west = further_west(polygon) else fail refused
+  first = with_blame(refusal, polygon)
+  west = further_west(polygon) else fail Refused.of_polygon(index, first, :geojson)
   found = splitting.split(directed(west)) catch again {
-    // The first try may not have got as far as a speck.
-    fail Refused.of_polygon(index, blamed_on_rounding(again, west) else fail refused, :geojson)
+    // The second try may not get as far as a speck, or may take one on its seam for a spike.
+    if is_about_speck(first, polygon) { fail Refused.of_polygon(index, first, :geojson) }
+    fail Refused.of_polygon(index, with_blame(again, west), :geojson_from_zero)
   }
 
   moving.by_half_turn(found.pieces)

@@ -1,6 +1,6 @@
 // The reasons why a polygon can't be split, or pieces can't be joined, in the user's words.
 import ./degrees { Place }
-import ./grid { Position }
+import ./grid { Position, half_turn }
 import ./plane { Point }
 import ./rings { AmbiguousEdge, Edge }
 import ./sweep { Tangle }
@@ -38,16 +38,33 @@ pub type Refusal =
   | only_holes
 
 // What the user wrote. A message uses its units, and offers only what it can express.
-pub type Format = shapes | geojson
+pub type Format =
+  | shapes
+  | geojson
+  | geojson_from_zero  // It was refused half a turn further west, so places are moved back.
 
 fn Format.point(self, point: Point) -> Text {
   match self {
     :shapes => point.text()
     :geojson => degrees.position_text(point.lon, point.lat)
+    :geojson_from_zero => degrees.position_text(degrees.wrap(point.lon + half_turn), point.lat)
   }
 }
 
-fn Format.edge(self, from: Point, to: Point) -> Text { "the edge {@point(from)} to {@point(to)}" }
+fn Format.edge(self, from: Point, to: Point) -> Text {
+  // This is a 360° edge, or most of one. Wrapped, it would seem to go the short way.
+  if self is :geojson_from_zero and (to.lon - from.lon).abs() > half_turn {
+    ends = [from, to].map(end => degrees.position_text(end.lon + half_turn, end.lat))
+    return "the edge {ends[0]} to {ends[1]}"
+  }
+
+  "the edge {@point(from)} to {@point(to)}"
+}
+
+// What to call the meridian that was the seam when the polygon was refused.
+fn Format.seam(self) -> Str {
+  if self is :geojson_from_zero { "longitude 0" } else { "the seam" }
+}
 
 fn describe(tangle: Tangle, format: Format) -> Text {
   match tangle {
@@ -65,7 +82,7 @@ fn Refusal.fault(self, format: Format) -> Text {
     :too_many_turns(ring, turns) =>
       "{ring} goes round the world {turns} times, so it crosses itself"
     :spike_on_seam(ring, tip) =>
-      "{ring} doubles back along the seam at {format.point(Point.at(tip))}"
+      "{ring} doubles back along {format.seam()} at {format.point(Point.at(tip))}"
     :bare_edge(ring, edge) =>
       "{format.edge(Point.at(edge.from), Point.at(edge.to))} of {ring} can be read two ways"
     :full_turn_edge(ring, from, to) => "the edge {from} to {to} of {ring} can be read two ways"
@@ -104,7 +121,7 @@ fn Refusal.remedy_in_shapes(self) -> Text? {
   }
 }
 
-fn Refusal.remedy_in_geojson(self) -> Text? {
+fn Refusal.remedy_in_geojson(self, format: Format) -> Text? {
   match self {
     :half_world(_, _) => "add a vertex along it, to show which way it goes"
     :spike_on_seam(_, _) => "if the edge from there is meant to go right round the world, "
@@ -112,9 +129,8 @@ fn Refusal.remedy_in_geojson(self) -> Text? {
     :bare_edge(_, _) | :full_turn_edge(_, _, _) =>
       "if it goes right across the map, add a vertex every 120° along it, "
         + "and if it has no width, give both its ends the same longitude"
-    :even_halves(_) =>
-      "to say which it encloses, add vertices that take it along the seam to latitude 90 or -90, "
-        + "and back"
+    :even_halves(_) => "to say which it encloses, add vertices that take it along {format.seam()} "
+      + "to latitude 90 or -90, and back"
     :no_area(_) => "if an edge is meant to go the long way, or right round the world, "
       + "add a vertex every 120° along it"
     else => none
@@ -124,7 +140,7 @@ fn Refusal.remedy_in_geojson(self) -> Text? {
 pub fn Refusal.message(self, format: Format) -> Text {
   remedy = match format {
     :shapes => @remedy_in_shapes()
-    :geojson => @remedy_in_geojson()
+    :geojson | :geojson_from_zero => @remedy_in_geojson(format)
   }
 
   if remedy is some(offered) { "{@fault(format)}; {offered}" } else { @fault(format) }

@@ -1,8 +1,8 @@
 import ./sketch { polygon }
 import ./splitting { split }
 
-fn geojson_message(text: Str) -> Text {
-  _ = split(polygon(text)) catch refusal { return refusal.message(:geojson) }
+fn geojson_message(text: Str, format: Format = :geojson) -> Text {
+  _ = split(polygon(text)) catch refusal { return refusal.message(format) }
   panic("this wasn't refused: {text}")
 }
 
@@ -46,4 +46,20 @@ test "a message about GeoJSON gives places in degrees, and offers no direction o
     ),
   ]
   for (text, message) in cases { expect geojson_message(text) == message }
+}
+
+test "a message from further west has its places moved back, and only a 360° edge isn't wrapped" {
+  band = "-180 10 east, 180 10, 180 20 west, -180 20"
+  cases: List<(Text, Str)> = [
+    ("0 0, 180 0, 5 5", "the edge [180,0] to [0,0] of the outer ring spans exactly half"),
+    ("170 0, 180 0, 180 50, 180 9", "doubles back along longitude 0 at [0,50];"),
+    ("-180 20, 180 20, 60 5, -60 5", "the edge [0,20] to [360,20] of the outer ring can be read"),
+    ("-120 0, 0 0, 120 0", "take it along longitude 0 to latitude 90 or -90"),
+    ("170 0, -160 20, -160 5, 170 20", "the edge [0,6.666666666667] to [20,20] crosses"),
+    ("{band}; 20 15, 30 15, 20 40", "[-160,40] crosses the edge [360,20] to [0,20]"),
+    ("{band}; 20 15, 30 15, 20 40; -80 20, -90 15, -85 15", "the edge [360,20] to [100,20]"),
+  ]
+  for (text, part) in cases {
+    expect geojson_message(text, :geojson_from_zero).contains(part)
+  }
 }
