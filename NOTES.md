@@ -117,6 +117,7 @@ Those about reading the input, and about ending the run, aren't for `fix`, which
   But the first try's stands if it blames rounding for a ring that has no 360° edge, such as a speck.
 - That reason may name just part of an edge, which ends where it passes 0° or is touched. The ends of a part
   that's more than 180° wide aren't wrapped.
+- Two holes that both cut out the south pole may be reported at that pole, though no edge reaches it.
 - A ring that rounding leaves with no area isn't dropped, so its geometry is refused. If rounding moved any
   position of a ring with no area, the message says that this may be why, and offers no other cause or advice.
 - A height isn't rounded, so it has to be exactly 0. Any number after it counts as a height too.

@@ -183,7 +183,8 @@ that `--boxes` changes only boxes, and that a second run changes nothing.
   Random JSON has to come through unchanged.
 - Those rings and polygons are also written from 0 to 360. One that spans the map and is mended from -180 to
   180 has to be mended that way too, and one that's mended both ways has to have the same ground. One that's
-  refused both ways has to get the same reason, with its places moved back and lying on its own edges.
+  refused both ways has to get the same reason, with its places moved back. Those have to lie on its own
+  edges, or at a pole that two holes may cut out.
 - For random islands, the box from `--boxes` is compared with the best of all boxes on a coarse grid.
 - `join` is also given random pieces that are damaged, or lack the vertices in straight edges. It has to give
   back the model's ground for them, or refuse them.

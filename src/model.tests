@@ -58,6 +58,8 @@ pub fn rings_of(polygon: Polygon) -> List<List<Vertex>> { [polygon.outer] + poly
 
 fn turns(ring: [Line]) -> Int { ring.sum(line => line.x2 - line.x1) / world }
 
+pub fn goes_round(ring: [Vertex]) -> Bool { turns(lines(ring)) != 0 }
+
 // The meridians at which these polygons, and whatever is made from them, are sliced into cells.
 pub fn meridians(polygons: [Polygon]) -> List<Int> {
   vertices = polygons.flat_map(polygon => rings_of(polygon).flat_map(ring => ring))

@@ -1,7 +1,7 @@
 // Checks the reasons that polygons from 0 to 360 are given, and the places that those point to.
 import decimal
 import random
-import ./cells { seam, with_copies, world }
+import ./cells { seam, top, with_copies, world }
 import ./geometries { WrittenPolygon }
 import ./grid { Polygon, degree }
 import ./growing { Canvas, Grower, on_map, undirected }
@@ -72,13 +72,18 @@ fn Spot.is_on(self, given: WrittenPolygon) -> Bool {
   })
 }
 
+// Two holes that go round may both cut out the south pole, and then overlap there.
+fn Spot.is_in_two_holes(self, given: WrittenPolygon) -> Bool {
+  @fine_lat == -top * 1_000_000 and model.wrapped(given).holes.count(model.goes_round) >= 2
+}
+
 // Returns false if the polygon is mended once it's written half a turn further east.
 fn is_refused_from_zero(given: Polygon) -> Bool {
   west = as_written(given)
   east = model.moved(west, seam)
   message = refusal_of(east) else return false
   for spot in message.spots {
-    if not spot.is_on(east) { panic("{spot} isn't on {east}") }
+    if not spot.is_on(east) and not spot.is_in_two_holes(east) { panic("{spot} isn't on {east}") }
   }
 
   lons = model.rings_of(given).flat_map(ring => ring.map(vertex => Int(vertex.position.lon)))
@@ -109,4 +114,13 @@ test "a grown polygon from 0 to 360 that's refused has its reason from further w
       candidate = undirected(grower.pierced(grown))
     }
   }
+}
+
+test "two holes that cut out the south pole are reported there" {
+  mask = polygon(
+    "-180 -90, 180 -90, 180 90, -180 90; -180 -10, -60 -10, 60 -10; -180 -20, -60 -20, 60 -20"
+  )
+  expect is_refused_from_zero(mask)
+  expect refusal_of(model.moved(as_written(mask), seam))?.spots
+    == [Spot { lon: 0, fine_lat: -top * 1_000_000 }]
 }
