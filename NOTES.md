@@ -2,9 +2,11 @@
 
 ## Open questions
 Vertices here are in degrees. A *bare* edge goes from -180° to 180°, or back, with no direction.
-- **Should the tenth case in examples.jsonl now be refused?** It expects a hole with an edge from -175 to 187
-  to be mended. That edge spans 362°, and the ticket refuses any of more than 360° "in any ring", though it
-  doesn't list the case as changed. The ticket is followed, so that case exits with 4.
+- **Should a hole that's closed along a pole still choose the pole of an outer ring that goes round?** The
+  hole `[[0,-90],[120,-60],[240,-60],[360,-90]]` doesn't go round, now that its last edge goes across. So the
+  outer ring `[[0,10],[120,10],[240,10],[360,10]]` encloses its smaller side, the north, and the hole is refused
+  for lying outside it. That's as from -180 to 180, and as the ticket's rule says, but it used to be mended as
+  the south side.
 
 ## Rules that must always hold
 1. My pieces cover just what my shape covered, and their grid area is exactly its area.

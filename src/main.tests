@@ -509,6 +509,17 @@ test "fix refuses an edge of more than 360° in any ring, once it's rounded" wit
   })
 }
 
+test "fix refuses a hole's edge of 362°, though its ends are only 2° apart" with scenarios {
+  input = `{"coordinates":[[[1.7e2,-0.0000005,0],[190.0000025,0,0],[190.0000015,10.0000035,0],`
+    + `[170,10.00000350000000000001,0.0]],[[-175,2],[-175,4],[187,4],[-175,2]]],"type":"Polygon"}`
+    + "\n"
+  stderr =
+    "dateline: feature 1: polygon 1: the edge [-175,4] to [187,4] of hole 1 spans more than 360°\n"
+  with_tool(() => {
+    expect run_command("fix", input: input) == CommandResult { exit_code: 4, stdout: input, stderr }
+  })
+}
+
 test "fix says that rounding may be why a speck has no area" with scenarios {
   input = sketch.geometry(
     "MultiPolygon",
