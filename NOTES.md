@@ -1,36 +1,27 @@
 # Notes
 
-## Open questions
-Vertices here are in degrees. A *bare* edge goes from -180° to 180°, or back, with no direction.
-- **Should a hole that's closed along a pole still choose the pole of an outer ring that goes round?** The
-  hole `[[0,-90],[120,-60],[240,-60],[360,-90]]` doesn't go round, now that its last edge goes across. So the
-  outer ring `[[0,10],[120,10],[240,10],[360,10]]` encloses its smaller side, the north, and the hole is refused
-  for lying outside it. That's as from -180 to 180, and as the ticket's rule says, but it used to be mended as
-  the south side.
-
 ## Rules that must always hold
-1. My pieces cover just what my shape covered, and their grid area is exactly its area.
+A *bare* edge goes from -180° to 180°, or back, with no direction.
+1. My pieces cover just what my shape covered, and their grid area is exactly its area. That includes a mask
+   or a slit cap with holes that go round the world.
 2. A cut has the same exact latitude on both sides of the seam, and lies on the edge that I drew.
 3. An edge that spans exactly half the world is refused unless I give its direction.
 4. Each hole stays with the piece that surrounds it.
 5. The box holds my whole shape, and no narrower box does.
-6. Joining the pieces gives me my shape back.
+6. Joining the pieces that `split` printed gives me my shape's ground back, and `split` accepts what `join`
+   prints. Given any other pieces, `join` gives back their ground or refuses them with a message. It never
+   crashes.
 7. A shape with no clear inside is refused, and never drawn as a guess.
 8. If my outer ring or hole goes round the world as it's read, and a bare edge lets it be other ground
-   too, `split` refuses it until I say which. A ring that doesn't go round as it's read stays as it is.
-9. A mask or slit cap with holes that go round gives pieces with exactly its ground and area, and the
-   narrowest box.
-10. Joining those pieces gives the same ground back, and `split` accepts what `join` prints.
-11. `fix` loses and changes nothing of mine, except mended geometries and their boxes. `--boxes` changes
-    nothing in what it prints, except boxes.
-12. A mended geometry has my ground, apart from rounding, whether I wrote it from -180 to 180 or from 0 to
-    360, and no edge of 180° or more.
-13. Fixing what `fix` printed changes nothing, and nor does `fix --boxes` on what that printed.
-14. `fix` finds nothing to mend in what `split --geojson` prints.
-15. `join` gives back the ground of my pieces, or refuses them with a message. It never crashes.
-16. If a polygon from 0 to 360 is mended, and so is the same one written 180° further west, they have the
-    same ground once it's moved back, apart from rounding.
-17. A place in a message is a place on my polygon, and never one half a world away.
+   too, `split` refuses it until I say which.
+9. `fix` loses and changes nothing of mine, except mended geometries and their boxes. `--boxes` changes
+   nothing in what it prints, except boxes.
+10. A mended geometry has my ground, apart from rounding, and no edge of 180° or more. So if a polygon from
+    0 to 360 is mended, and so is the same one written 180° further west, they have the same ground once it's
+    moved back.
+11. Running `fix`, or `fix --boxes`, again on its own output changes nothing, and `fix` finds nothing to mend
+    in what `split --geojson` prints.
+12. A place in a message is a place on my polygon, and never one half a world away.
 
 ## Other rules
 Those about reading the input, and about ending the run, aren't for `fix`, which has its own below.
