@@ -3,7 +3,7 @@ import tasks
 import server/scenarios { CommandResult, run_command, start_command }
 import ./sketch
 
-const wedge: Str = embed "../examples/wedge.json"
+pub const wedge: Str = embed "../examples/wedge.json"
 const gallery: Str = embed "../examples/gallery.json"
 const wedge_pieces: Str = embed "../test/wedge.pieces.json"
 const ocean: Str = embed "../examples/ocean.json"
@@ -11,15 +11,16 @@ const ocean_pieces: Str = embed "../test/ocean.pieces.json"
 const strip_pieces: Str = embed "../test/strip.pieces.json"
 const wide: Str = embed "../test/wide.json"
 const wide_geojson: Str = embed "../test/wide.geojson"
+const zones: Str = embed "../test/fix/zones.geojson"
 
-fn with_tool(scene: fn()) {
+pub fn with_tool(scene: fn()) {
   scenarios.run(main, autostart: false, files: [("in", wedge)], scene)
 }
 
 fn one_polygon(members: Str) -> Text { `{"shapes":[{"polygons":[{` + members + "}]}]}" }
 
 // The message for input that's refused, which has to print nothing else.
-fn refusal(arguments: Str, input: Str) -> Text {
+pub fn refusal(arguments: Str, input: Str) -> Text {
   result = run_command(arguments, input: input)
   expect result.exit_code == 1 and result.stdout == ""
   result.stderr.trim_prefix("dateline: ").trim_end()
@@ -353,240 +354,9 @@ test "a reader that goes away ends the tool with 141" with scenarios {
   })
 }
 
-const geojson_samples = embed "../test/fix/"
-
-fn geojson_sample(name: Str) -> Text {
-  (_, bytes) = geojson_samples.first_where(((file, _)) => file == "{name}.geojson")
-    else panic("there's no sample called {name}")
-  bytes.utf8_lossy()
-}
-
-fn on_one_line(text: Str) -> Text { text.replace("\n", "") + "\n" }
-
-test "fix mends what needs it and keeps the rest, and then has nothing to change" with scenarios {
-  name: Str = each("zones", "rounding", "flat_maps", "short_ways", "full_turns", "along_poles")
-  fixed = geojson_sample("{name}.fixed")
-  with_tool(() => {
-    scenarios.write_file("map.geojson", geojson_sample(name))
-    expect run_command("fix map.geojson") == CommandResult { stdout: fixed }
-    expect run_command("fix", input: fixed) == CommandResult { stdout: fixed }
-  })
-}
-
-test "fix keeps each geometry that it refuses, says why, and exits with 4" with scenarios {
-  fixed = geojson_sample("refusals.fixed")
-  input = each(geojson_sample("refusals"), fixed)
-  reasons: List<Str> = [
-    "polygon 1: the edge [0,0] to [180,0] of the outer ring spans exactly half the world; add a",
-    "polygon 1: the edge [-180,20] to [180,20] of the outer ring can be read two ways",
-    "the LineString has a longitude beyond ±180° or an edge of 180° or more",
-    "a height isn't 0, at [170,0,5]",
-    "a longitude is beyond ±360°, at [500000,0]",
-    "polygon 1: the outer ring crosses or overlaps itself",
-  ]
-  with_tool(() => {
-    result = run_command("fix", input: input)
-    expect result.exit_code == 4 and result.stdout == fixed
-    expect result.stderr.lines().size == reasons.size and not result.stderr.contains("direction")
-    for i, line in result.stderr.lines() {
-      expect line.starts_with("dateline: feature {i + 1}: {reasons[i]}")
-    }
-  })
-}
-
-test "fix refuses a band from 0 to 360, and doesn't draw it as a cap" with scenarios {
-  band = sketch.geometry("Polygon", "[[[0,20],[360,20],[360,10],[240,5],[120,5],[0,20]]]") + "\n"
-  stderr =
-    "dateline: feature 1: polygon 1: the edge [0,20] to [360,20] of the outer ring can be read "
-      + "two ways; if it goes right across the map, add a vertex every 120° along it, and if it has "
-      + "no width, give both its ends the same longitude\n"
-  with_tool(() => {
-    expect run_command("fix", input: band) == CommandResult { exit_code: 4, stdout: band, stderr }
-  })
-}
-
-fn fix_ring(ring: Str) -> CommandResult {
-  run_command("fix", input: sketch.geometry("Polygon", "[{ring}]"))
-}
-
-test "fix mends an Antarctica, a band and the world box that are written from 0 to 360"
-    with scenarios {
-  antarctica = `{"type":"MultiPolygon","coordinates":[[[[-180,-90],[-60,-90],[60,-90],[180,-90],`
-    + "[180,-68.5],[120,-65],[0,-70],[-120,-72],[-180,-68.5],[-180,-90]]]],"
-    + `"bbox":[-180,-90,180,-65]}`
-  cases: List<(Str, Str)> = [
-    (
-      "[[0,-70],[120,-65],[240,-72],[360,-70],[360,-90],[0,-90],[0,-70]]",
-      "[[0,-70],[120,-65],[240,-72],[0,-70]]",
-    ),
-    ("[[0,10],[360,10],[360,20],[0,20],[0,10]]", "[[-180,10],[180,10],[180,20],[-180,20]]"),
-    ("[[0,-90],[360,-90],[360,90],[0,90],[0,-90]]", "[[-180,-90],[180,-90],[180,90],[-180,90]]"),
-  ]
-  with_tool(() => {
-    expect fix_ring(cases[0].0) == CommandResult { stdout: antarctica + "\n" }
-    for (ring, same_ground) in cases {
-      expect fix_ring(ring) == CommandResult { stdout: fix_ring(same_ground).stdout }
-    }
-  })
-}
-
-test "fix mends a band from 0 to 360 that slopes or has a hole, but not one that's twisted"
-    with scenarios {
-  fixed = geojson_sample("from_zero.fixed")
-  input = each(geojson_sample("from_zero"), fixed)
-  with_tool(() => {
-    result = run_command("fix", input: input)
-    expect result.exit_code == 4 and result.stdout == fixed
-    expect result.stderr.lines() is [line] and line.starts_with("dateline: feature 3: polygon 1: ")
-  })
-}
-
-test "fix points to the real fault in a mask, an Antarctica or a band from 0 to 360"
-    with scenarios {
-  cases: List<(Str, Text)> = [
-    (
-      "[[0,-90],[360,-90],[360,90],[0,90],[0,-90]],[[200,10],[230,20],[230,10],[200,30],[200,10]]",
-      "hole 1 crosses or overlaps itself: "
-        + "the edge [-160,10] to [-130,20] crosses the edge [-130,10] to [-160,30]",
-    ),
-    (
-      "[[0,-70],[100,-60],[120,-70],[100,-70],[120,-60],[240,-72],[360,-70],[360,-90],[0,-90],[0,-70]]",
-      "the outer ring crosses or overlaps itself: "
-        + "the edge [120,-60] to [100,-70] crosses the edge [120,-70] to [100,-60]",
-    ),
-    (
-      "[[0,10],[360,10],[360,20],[0,20],[0,10]],[[10,30],[20,30],[20,40],[10,30]]",
-      "each hole has to lie inside the outer ring and outside the other holes, "
-        + "but there's no clear inside near [10,30]",
-    ),
-  ]
-  with_tool(() => {
-    for (rings, reason) in cases {
-      input = sketch.geometry("Polygon", "[{rings}]") + "\n"
-      stderr = "dateline: feature 1: polygon 1: {reason}\n"
-      expect run_command("fix", input: input)
-        == CommandResult { exit_code: 4, stdout: input, stderr }
-    }
-  })
-}
-
-test "fix refuses a hole in the wedge that a ring from 0 to 360 leaves out" with scenarios {
-  input = sketch.geometry(
-    "Polygon",
-    "[[[0,-90],[360,-90],[300,0],[360,90],[0,90],[0,-90]],[[330,0],[340,0],[340,10],[330,0]]]",
-  ) + "\n"
-  stderr = "dateline: feature 1: polygon 1: each hole has to lie inside the outer ring and outside "
-    + "the other holes, but there's no clear inside near [-30,0]\n"
-  with_tool(() => {
-    expect run_command("fix", input: input) == CommandResult { exit_code: 4, stdout: input, stderr }
-  })
-}
-
-test "fix refuses a raster's outline that overshoots the seam, and doesn't draw it as a sliver"
-    with scenarios {
-  outline = sketch.geometry(
-    "Polygon",
-    "[[[-180.125,-60],[180.125,-60],[180.125,60],[-180.125,60],[-180.125,-60]]]",
-  ) + "\n"
-  stderr =
-    "dateline: feature 1: polygon 1: the edge [-180.125,-60] to [180.125,-60] of the outer ring "
-      + "spans more than 360°\n"
-  with_tool(() => {
-    expect run_command("fix", input: outline)
-      == CommandResult { exit_code: 4, stdout: outline, stderr }
-  })
-}
-
-test "fix refuses an edge of more than 360° in any ring, once it's rounded" with scenarios {
-  stderr =
-    "dateline: feature 1: polygon 1: the edge [180.000001,25] to [-180,20] of the outer ring "
-      + "spans more than 360°\n"
-      + "dateline: feature 2: polygon 1: the edge [-182,2] to [182,2] of hole 1 "
-      + "spans more than 360°\n"
-  with_tool(() => {
-    expect run_command("fix", input: geojson_sample("overlong"))
-      == CommandResult { exit_code: 4, stdout: geojson_sample("overlong.fixed"), stderr }
-  })
-}
-
-test "fix refuses a hole's edge of 362°, though its ends are only 2° apart" with scenarios {
-  input = `{"coordinates":[[[1.7e2,-0.0000005,0],[190.0000025,0,0],[190.0000015,10.0000035,0],`
-    + `[170,10.00000350000000000001,0.0]],[[-175,2],[-175,4],[187,4],[-175,2]]],"type":"Polygon"}`
-    + "\n"
-  stderr =
-    "dateline: feature 1: polygon 1: the edge [-175,4] to [187,4] of hole 1 spans more than 360°\n"
-  with_tool(() => {
-    expect run_command("fix", input: input) == CommandResult { exit_code: 4, stdout: input, stderr }
-  })
-}
-
-test "fix says that rounding may be why a speck has no area" with scenarios {
-  input = sketch.geometry(
-    "MultiPolygon",
-    "[[[[170,0],[190,0],[170,10],[170,0]]],[[[1,1],[1.0000004,1],[1,1.0000004],[1,1]]]]",
-  ) + "\n"
-  stderr = "dateline: feature 1: polygon 2: the outer ring has no area, "
-    + "and rounding to millionths of a degree may be why\n"
-  with_tool(() => {
-    expect run_command("fix", input: input) == CommandResult { exit_code: 4, stdout: input, stderr }
-  })
-}
-
-test "fix --boxes gives each polygon that it can a box, and then has nothing to change"
-    with scenarios {
-  name: Str = each("places", "islands", "unchecked")
-  (input, boxed) = (geojson_sample(name), geojson_sample("{name}.boxed"))
-  with_tool(() => {
-    scenarios.write_file("map.geojson", input)
-    expect run_command("fix --boxes map.geojson") == CommandResult { stdout: boxed }
-    expect run_command("fix --boxes", input: boxed) == CommandResult { stdout: boxed }
-    expect run_command("fix map.geojson") == CommandResult { stdout: on_one_line(input) }
-  })
-}
-
-test "fix --boxes leaves other types alone, and polygons that are empty or past a pole"
-    with scenarios {
-  input = geojson_sample("boxless")
-  with_tool(() => {
-    expect run_command("fix --boxes", input: input) == CommandResult { stdout: on_one_line(input) }
-  })
-}
-
-test "fix --boxes mends and refuses as fix does" with scenarios {
-  (input, stdout) = (geojson_sample("mixed"), geojson_sample("mixed.boxed"))
-  with_tool(() => {
-    stderr = run_command("fix", input: input).stderr
-    expect stderr.contains("half the world")
-    expect run_command("fix --boxes", input: input)
-      == CommandResult { exit_code: 4, stdout, stderr }
-  })
-}
-
-test "fix prints only one message if the input isn't GeoJSON" with scenarios {
-  start = `{"type":"FeatureCollection","features":[{"type":"Feature","geometry":`
-    + sketch.geometry(each("Polygon", "MultiLineString"), "[[[170,0],[-170,0],[170,10],[170,0]]]")
-    + "},"
-  in_quotes = sketch.geometry("Polygon", `[[["1","2"],[3,4],[5,2],["1","2"]]]`)
-  cases: List<(Text, Str)> = [
-    (
-      start + `{"type":"Feature","geometry":` + in_quotes + "}]}",
-      `"features[1].geometry.coordinates[0][0][0]": must be a number`,
-    ),
-    (start + `{"type":"Feature"}]}`, `"features[1].geometry": must be an object`),
-    (start + sketch.geometry("Point", "[]") + "]}", `"features[1]": must be a Feature`),
-    (`{"type":"FeatureCollection"}`, `"features": is needed`),
-    (wedge, `"type": is needed`),
-    ("null", "the input must be an object"),
-    ("", "the input must be JSON, but is empty"),
-  ]
-  with_tool(() => {
-    for (input, message) in cases { expect refusal("fix", input) == message }
-  })
-}
-
 test "the other commands refuse GeoJSON, and suggest fix" with scenarios {
   input: Text = each(
-    geojson_sample("zones"),
+    zones,
     sketch.geometry("Point", "[0,0]"),
     `{"type":"Feature","properties":{"a":1,"a":2},"geometry":null}`,
   )
