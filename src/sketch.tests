@@ -68,3 +68,6 @@ pub fn piece(text: Str) -> Piece {
 pub fn geometry(kind: Str, coordinates: Str) -> Text {
   `{"type":"` + kind + `","coordinates":` + coordinates + "}"
 }
+
+// A document for `split`, given the members of its only polygon.
+pub fn one_polygon(members: Str) -> Text { `{"shapes":[{"polygons":[{` + members + "}]}]}" }
