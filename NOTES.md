@@ -95,6 +95,8 @@ Those about reading the input, and about ending the run, aren't for `fix`, which
   the short way.
 - An edge of more than 360° is refused, even a closing edge that isn't written. That message takes the place
   of any other about the geometry's rings, but not of one about a position's range or height.
+- After that, an edge of exactly 180° or a ring with two readings is reported ahead of any other fault, even
+  one in an earlier polygon. If its polygon gets a second try, so is whatever fault that finds.
 - If a ring's 360° edges all lie along poles, they go right across as written, at any longitudes, if it's
   then valid alone and doesn't go round. Holes are judged against that ground. Such a ring doesn't go round,
   so as a hole it doesn't choose the outer ring's pole.

@@ -5,6 +5,8 @@ import ./sketch
 
 const geojson_samples = embed "../test/fix/"
 
+const has_two_readings: Str = "can be read two ways; if it goes right across the map, add a vertex every 120° along it, and if it has no width, give both its ends the same longitude"
+
 fn geojson_sample(name: Str) -> Text {
   (_, bytes) = geojson_samples.first_where(((file, _)) => file == "{name}.geojson")
     else panic("there's no sample called {name}")
@@ -60,6 +62,16 @@ test "fix keeps each geometry that it refuses, says why, and exits with 4" with 
   })
 }
 
+test "fix reports an edge that it can't read ahead of an earlier polygon that crosses itself"
+    with scenarios {
+  twisted = "[[[170,0],[190,10],[190,0],[170,20],[170,0]]]"
+  expect_refused(
+    multi_polygon("{twisted},[[[0,0],[180,0],[5,5],[0,0]]]"),
+    "polygon 2: the edge [0,0] to [180,0] of the outer ring spans exactly half the world; "
+      + "add a vertex along it, to show which way it goes",
+  )
+}
+
 test "fix prints only one message if the input isn't GeoJSON" with scenarios {
   start = `{"type":"FeatureCollection","features":[{"type":"Feature","geometry":`
     + sketch.geometry(each("Polygon", "MultiLineString"), "[[[170,0],[-170,0],[170,10],[170,0]]]")
@@ -87,9 +99,14 @@ test "fix prints only one message if the input isn't GeoJSON" with scenarios {
 test "fix refuses a band from 0 to 360, and doesn't draw it as a cap" with scenarios {
   expect_refused(
     polygon("[[0,20],[360,20],[360,10],[240,5],[120,5],[0,20]]"),
-    "polygon 1: the edge [0,20] to [360,20] of the outer ring can be read two ways; if it goes "
-      + "right across the map, add a vertex every 120° along it, and if it has no width, give both "
-      + "its ends the same longitude",
+    "polygon 1: the edge [0,20] to [360,20] of the outer ring {has_two_readings}",
+  )
+}
+
+test "fix doesn't wrap the ends of a 360° edge that it refuses" with scenarios {
+  expect_refused(
+    polygon("[[190,20],[-170,25],[-50,5],[70,5],[190,20]]"),
+    "polygon 1: the edge [190,20] to [-170,25] of the outer ring {has_two_readings}",
   )
 }
 
@@ -164,6 +181,20 @@ test "fix mends a band from 0 to 360 that slopes or has a hole, but not one that
     result = run_command("fix", input: input)
     expect result.exit_code == 4 and result.stdout == fixed
     expect result.stderr.lines() is [line] and line.starts_with("dateline: feature 3: polygon 1: ")
+  })
+}
+
+test "fix gives each polygon of a MultiPolygon its own second try, and keeps their order"
+    with scenarios {
+  input =
+    multi_polygon("[[[170,0],[190,0],[170,10],[170,0]]],[[[0,20],[360,20],[360,30],[0,30],[0,20]]]")
+  stdout = `{"type":"MultiPolygon","coordinates":[[[[-180,0],[-170,0],[-180,5],[-180,0]]],`
+    + "[[[170,0],[180,0],[180,5],[170,10],[170,0]]],"
+    + "[[[-180,20],[-60,20],[60,20],[180,20],[180,30],[60,30],[-60,30],[-180,30],[-180,20]]]],"
+    + `"bbox":[-180,0,180,30]}`
+    + "\n"
+  with_tool(() => {
+    expect run_command("fix", input: input) == CommandResult { stdout }
   })
 }
 

@@ -34,6 +34,48 @@ test "an ocean with Antarctica as a hole is drawn, and is the same once it's joi
   })
 }
 
+test "join reads a file, and puts a hole back in the polygon that it joins" with scenarios {
+  input = `{"shapes":[{"name":"Reef","pieces":[{"outer":[[170000000,0],[170000000,40000000],`
+    + `[180000000,"110000000/3"],[180000000,"10000000/3"]],`
+    + `"holes":[[[172000000,18000000],[174000000,18000000],[172000000,22000000]]]},`
+    + `{"outer":[[-180000000,"10000000/3"],[-160000000,10000000],[-160000000,30000000],`
+    + `[-180000000,"110000000/3"]]}]}]}`
+  stdout = """
+    \{"shapes": [
+      \{
+        "name": "Reef",
+        "polygons": [
+          \{"outer":[[-160000000,10000000],[-160000000,30000000],[170000000,40000000],[170000000,0]],"holes":[[[172000000,18000000],[172000000,22000000],[174000000,18000000]]]}
+        ]
+      }
+    ]}
+
+    """
+  with_tool(() => {
+    scenarios.write_file("reef.json", input)
+    expect run_command("join reef.json") == CommandResult { stdout }
+  })
+}
+
+test "join names a cap's pole, and drops the vertices that only closed it on the map"
+    with scenarios {
+  input = `{"shapes":[{"pieces":[{"outer":[[-180000000,60000000],[-60000000,70000000],`
+    + "[60000000,50000000],[180000000,60000000],[180000000,90000000],[-180000000,90000000]]}]}]}"
+  stdout = """
+    \{"shapes": [
+      \{
+        "polygons": [
+          \{"outer":[[-60000000,70000000],[60000000,50000000,"east"]],"pole":"north"}
+        ]
+      }
+    ]}
+
+    """
+  with_tool(() => {
+    expect run_command("join", input: input) == CommandResult { stdout }
+  })
+}
+
 test "join takes a hole that touches an edge between two fractional cuts as a vertex of that edge"
     with scenarios {
   stdout = """
@@ -81,6 +123,16 @@ test "join refuses pieces that aren't all there" with scenarios {
     expect refusal("join", one_piece("[180000000,1]", `,"area":"1"`))
       .starts_with(`shape 1: the pieces have an area of 0.5, and not the stated "1"`)
     expect run_command("join", input: one_piece("[180000000,1]")).exit_code == 0
+  })
+}
+
+test "join refuses one half of a wedge, at its first cut" with scenarios {
+  input = `{"shapes":[{"pieces":[{"outer":[[170000000,0],[180000000,"10000000/3"],`
+    + `[180000000,"50000000/3"],[170000000,20000000]]}]}]}`
+  with_tool(() => {
+    expect refusal("join", input)
+      == `shape 1: polygon 1: the cut at [180000000,"10000000/3"] doesn't continue in a straight `
+        + "edge across the seam"
   })
 }
 

@@ -35,6 +35,11 @@ test "a missing file and a wrong command exit with 2" with scenarios {
   with_tool(() => {
     expect run_command("split x")
       == CommandResult { exit_code: 2, stderr: "dateline: \"x\": no such file or folder\n" }
+    expect run_command("explain missing.json") == CommandResult {
+      exit_code: 2,
+      stderr: "dateline: \"missing.json\": no such file or folder\n",
+    }
+
     expect run_command("fold in").exit_code == 2
   })
 }

@@ -5,10 +5,21 @@ import ./commands
 import ./main { refusal, wedge_pieces, with_tool }
 import ./sketch { one_polygon }
 
+const reef_pieces: Str = embed "../test/reef.pieces.json"
 const wide: Str = embed "../test/wide.json"
 const wide_geojson: Str = embed "../test/wide.geojson"
 
 // ---- What's printed
+
+test "each hole is printed with the piece on its own side of the seam" with scenarios {
+  input = `{"shapes":[{"name":"Reef","polygons":[{"outer":[[170000000,0],[-160000000,10000000],`
+    + `[-160000000,30000000],[170000000,40000000]],"holes":[`
+    + "[[172000000,18000000],[174000000,18000000],[172000000,22000000]],"
+    + "[[-170000000,18000000],[-168000000,18000000],[-170000000,22000000]]]}]}]}"
+  with_tool(() => {
+    expect run_command("split", input: input) == CommandResult { stdout: reef_pieces }
+  })
+}
 
 test "an area may end in a half" {
   expect commands.split(one_polygon(`"outer":[[0,0],[1,0],[0,1]]`)).contains(`"area": "0.5"`)
