@@ -18,7 +18,7 @@ data Boxed { geometry: Object, bounds: Bounds }
 
 // Returns none if the geometry is refused.
 fn Fixer.mend(edit self, geometry: Node, number: Int) -> Boxed? {
-  mended = mending.split(geometries.polygons(geometry)) catch Refused(refused) {
+  mended = mending.mend(geometries.polygons(geometry)) catch Refused(refused) {
     @refusals.push("feature {number}: {refused.message}")
     return none
   }

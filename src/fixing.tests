@@ -153,7 +153,7 @@ fn is_fixed(edit rng: Rng, polygon: Polygon, is_from_zero: Bool) -> Bool {
   expect with_boxes(boxed.text) == boxed
   expect (boxed == output) == geometries.needs_mending(json.parse(input).root())
 
-  mended = mending.split([written]) catch _ {
+  mended = mending.mend([written]) catch _ {
     expect output.text == input
     return false
   }

@@ -98,11 +98,11 @@ fn uncut_edge(segment: Segment) -> Edge {
   Edge { from, to, span: segment.span() }
 }
 
-fn mended_ring(ring: Loop) -> Ring {
+fn rejoined_ring(ring: Loop) -> Ring {
   var edges = List<Edge>()
   for at, segment in ring {
-    if seam.mend(ring[(at - 1).floor_mod(ring.size)], segment) is not none { continue }
-    edges.push(seam.mend(segment, ring[(at + 1) % ring.size]) else uncut_edge(segment))
+    if seam.rejoin(ring[(at - 1).floor_mod(ring.size)], segment) is not none { continue }
+    edges.push(seam.rejoin(segment, ring[(at + 1) % ring.size]) else uncut_edge(segment))
   }
 
   // The loop may have started at a cut, which is gone now.
@@ -112,7 +112,7 @@ fn mended_ring(ring: Loop) -> Ring {
 
 // The rings of each set of faces that hang together, with their area on the left.
 pub fn rings_around(faces: [List<Segment>]) -> List<List<Ring>> {
-  glue(faces).map(face => loops.trace(face, wrapped).map(mended_ring))
+  glue(faces).map(face => loops.trace(face, wrapped).map(rejoined_ring))
 }
 
 fn is_pole_itself(ring: Ring, pole: Pole) -> Bool {

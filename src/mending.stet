@@ -216,7 +216,7 @@ type Reading = to_split(Polygon) | already_split(List<Piece>)
 
 pub data Mended { pieces: List<Piece>, bounds: Bounds }
 
-pub fn split(polygons: [WrittenPolygon]) -> Mended {
+pub fn mend(polygons: [WrittenPolygon]) -> Mended {
   require not polygons.is_empty()
 
   // Wrapping would take a whole turn out of such an edge.

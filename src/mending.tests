@@ -8,7 +8,7 @@ import ./small_worlds
 
 const world_box: Str = "-180 -90, 180 -90, 180 90, -180 90"
 
-fn mended(given: WrittenPolygon) -> List<Piece> { split([given]).pieces }
+fn mended(given: WrittenPolygon) -> List<Piece> { mend([given]).pieces }
 
 fn pieces_of(text: Str) -> List<Piece> { mended(written(text)) }
 
@@ -83,14 +83,14 @@ test "any other 360° edge that isn't bare has no width" {
 }
 
 test "an edge of more than 360° is refused, even if its ends are only spelled differently" {
-  expect split([written("170 0, 190 0, 190 10, 170 10; -175 2, -175 4, 187 4")]) fails Refused {
+  expect mend([written("170 0, 190 0, 190 10, 170 10; -175 2, -175 4, 187 4")]) fails Refused {
     message: "polygon 1: the edge [-175,4] to [187,4] of hole 1 spans more than 360°",
   }
 }
 
 test "an edge of more than 360° is reported ahead of any other fault in the geometry" {
   // Wrapped, the overlong edge would span half the world, as one in the first polygon does.
-  expect split([
+  expect mend([
     written("0 0, 180 0, 5 5"),
     written("0 0, 180 0, 5 5; -270 0, 270 0, 0 9"),
   ]) fails Refused {
@@ -104,7 +104,7 @@ test "a reading that divides the world into equal halves isn't valid" {
 
 test "a polygon is read further west only if its own longitudes run just from 0 to 360" {
   band = written("0 10, 120 10, 240 10, 360 10, 360 20, 240 20, 120 20, 0 20")
-  expect split([written("-10 0, 10 0, 0 5"), band]).pieces == [
+  expect mend([written("-10 0, 10 0, 0 5"), band]).pieces == [
     piece("-10 0, 10 0, 0 5"),
     piece("-180 10, -120 10, 120 10, 180 10, 180 20, 120 20, -120 20, -180 20"),
   ]

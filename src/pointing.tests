@@ -36,7 +36,7 @@ fn Message.read(text: Str) -> Message {
 }
 
 fn refusal_of(given: WrittenPolygon) -> Message? {
-  _ = mending.split([given]) catch Refused(refused) { return Message.read(refused.message) }
+  _ = mending.mend([given]) catch Refused(refused) { return Message.read(refused.message) }
   none
 }
 

@@ -1,4 +1,4 @@
-// Cuts one edge at the seam, and mends such a cut.
+// Cuts one edge at the seam, and rejoins the two parts.
 import ./grid { Longitude, full_turn, half_turn }
 import ./plane { Fraction, Point, Segment }
 import ./rings { Edge }
@@ -91,7 +91,7 @@ pub fn cut(edge: Edge) -> List<Segment> {
 }
 
 // Returns the edge whose cut gives these two segments, if there is one.
-pub fn mend(first: Segment, second: Segment) -> Edge? {
+pub fn rejoin(first: Segment, second: Segment) -> Edge? {
   claim if result is some(edge) { cut(edge) == [first, second] }
 
   span = first.span() + second.span()
@@ -100,6 +100,6 @@ pub fn mend(first: Segment, second: Segment) -> Edge? {
   if cut(edge) == [first, second] { edge } else { none }
 }
 
-pub proof fn mending_undoes_a_cut(edge: Edge) {
-  claim if cut(edge) is [first, second] { mend(first, second) == edge }
+pub proof fn rejoining_undoes_a_cut(edge: Edge) {
+  claim if cut(edge) is [first, second] { rejoin(first, second) == edge }
 }
