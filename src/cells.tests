@@ -4,7 +4,7 @@
 import graph { UnionFind }
 
 pub const seam = 180_000_000
-pub const world = 360_000_000
+pub const world_width = 360_000_000
 pub const top = 90_000_000
 
 // A latitude, in lowest terms.
@@ -26,7 +26,7 @@ pub data Line { x1: Int, y1: i128, x2: Int, y2: i128, scale: i128 = 1 }
 
 pub fn with_copies(all: [Line]) -> List<Line> {
   all.flat_map(line => List.filled_by(5, lap => {
-    Line { ..line, x1: line.x1 + (lap - 2) * world, x2: line.x2 + (lap - 2) * world }
+    Line { ..line, x1: line.x1 + (lap - 2) * world_width, x2: line.x2 + (lap - 2) * world_width }
   }))
 }
 
@@ -117,7 +117,10 @@ pub fn count_parts(ground: [Cell], wraps: Bool) -> Int {
   var parts = UnionFind(), count: Int = ground.size
   for i, left in ground {
     for j, right in ground {
-      if left.east != right.west and not (wraps and left.east - right.west == world) { continue }
+      if left.east != right.west and not (wraps and left.east - right.west == world_width) {
+        continue
+      }
+
       if overlap([(left.floor.east, left.ceiling.east), (right.floor.west, right.ceiling.west)]) {
         if parts.union(i, j) { count -= 1 }
       }

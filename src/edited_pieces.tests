@@ -1,6 +1,6 @@
 // Gives join pieces that split would never print, as another tool or a hand might leave them.
 import random { Rng }
-import ./cells { seam, world }
+import ./cells { seam, world_width }
 import ./comparing { try_split }
 import ./grid { Polygon, Position, Vertex, degree }
 import ./growing { Canvas, Grower }
@@ -10,7 +10,7 @@ import ./pieces { Piece }
 import ./plane { Point }
 
 fn vertex(lon: Int, lat: Int) -> Vertex {
-  Vertex { position: Position { lon: (lon + seam).floor_mod(world) - seam, lat } }
+  Vertex { position: Position { lon: (lon + seam).floor_mod(world_width) - seam, lat } }
 }
 
 // A strip with straight sides, which may wind several times round the world. Holes touch it at some

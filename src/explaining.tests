@@ -1,4 +1,4 @@
-import ./sketch { polygon, slit_antarctica, world }
+import ./sketch { polygon, slit_antarctica, world_mask }
 
 fn explained(text: Str) -> List<Text> {
   explain(shapes.Shape { name: none, polygons: [polygon(text)] }.split())
@@ -92,15 +92,15 @@ test "a slit cap and a mask are said to have their poles inside" {
   ]
   expect explained("-180 60 east, 180 60, 180 90 west, -180 90")[0]
     == "Polygon 1: the outer ring runs all along the north pole, which is inside."
-  expect explained(world)[0]
+  expect explained(world_mask)[0]
     == "Polygon 1: the outer ring runs all along both poles, which are inside."
 }
 
 test "each hole that goes round in a slit cap or a mask is said to cut out its pole" {
   cases: List<(Text, grid.Pole?, List<Str>, Str, Int)> = [
     ("{slit_antarctica}; 0 -80 east", none, ["south"], "80°S to 65°S", 3600),
-    ("{world}; 0 80 east; 0 -60 east", none, ["north", "south"], "60°S to 80°N", 50_400),
-    ("{world}; 0 -60 east", :north, ["north"], "90°S to 60°S", 10_800),
+    ("{world_mask}; 0 80 east; 0 -60 east", none, ["north", "south"], "60°S to 80°N", 50_400),
+    ("{world_mask}; 0 -60 east", :north, ["north"], "90°S to 60°S", 10_800),
   ]
   for (text, pole, cut_out, height, area) in cases {
     shape = shapes.Shape { name: none, polygons: [grid.Polygon { ..polygon(text), pole }] }.split()

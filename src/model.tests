@@ -1,5 +1,5 @@
 // A slow, plain reading of the spec, which calls none of the program's geometry.
-import ./cells { Cell, Line, Pass, Ratio, Strip, seam, top, with_copies, world }
+import ./cells { Cell, Line, Pass, Ratio, Strip, seam, top, with_copies, world_width }
 import ./degrees { Place }
 import ./geometries { WrittenPolygon }
 import ./grid { Pole, Polygon, Position, Vertex }
@@ -18,7 +18,7 @@ fn lines(ring: [Vertex]) -> List<Line> {
   List.filled_by(size, i => {
     (from, to) = (ring[i].position, ring[(i + 1) % size].position)
     ends = List
-      .filled_by(5, lap => to.lon + (lap - 2) * world)
+      .filled_by(5, lap => to.lon + (lap - 2) * world_width)
       .filter(x => match ring[i].direction {
         some(:east) => x > from.lon
         some(:west) => x < from.lon
@@ -35,7 +35,7 @@ fn lines_across(ring: [Vertex]) -> List<Line> {
   all = lines(ring)
   List.filled_by(all.size, i => {
     end = all[(i + 1) % all.size].x1
-    is_bare = ring[i].direction is none and (end - all[i].x1).abs() == world
+    is_bare = ring[i].direction is none and (end - all[i].x1).abs() == world_width
     if is_bare { Line { ..all[i], x2: end } } else { all[i] }
   })
 }
@@ -56,7 +56,7 @@ fn flat_lines(ring: [Point]) -> List<Line> {
 
 pub fn rings_of(polygon: Polygon) -> List<List<Vertex>> { [polygon.outer] + polygon.holes }
 
-fn turns(ring: [Line]) -> Int { ring.sum(line => line.x2 - line.x1) / world }
+fn turns(ring: [Line]) -> Int { ring.sum(line => line.x2 - line.x1) / world_width }
 
 pub fn goes_round(ring: [Vertex]) -> Bool { turns(lines(ring)) != 0 }
 
@@ -83,7 +83,10 @@ fn upright_slits(rings: [List<Line>], last_strip: Strip) -> List<Slit>? {
     for line in lines {
       range = upright_range(line) else continue
       for (other_ring, other, other_range) in uprights {
-        if (line.x1 - other.x1) % world != 0 or not cells.overlap([range, other_range]) { continue }
+        if (line.x1 - other.x1) % world_width != 0 or not cells.overlap([range, other_range]) {
+          continue
+        }
+
         if line.x1.abs() != seam { return none }
         if ring != other_ring { continue }
         beside = last_strip.cells().map(((cell, _)) => cell).filter(cell => {
@@ -163,7 +166,7 @@ fn enclosed(rings: [List<Line>], pole: Pole?, slices: [Int]) -> List<Cell>? {
 
 fn has_ambiguous_edge(ring: [Vertex]) -> Bool {
   for i, line in lines(ring) {
-    if (line.x2 - line.x1).abs() == world / 2 and ring[i].direction is none { return true }
+    if (line.x2 - line.x1).abs() == world_width / 2 and ring[i].direction is none { return true }
   }
 
   false
@@ -216,7 +219,7 @@ fn held_by(ring: [Line], slices: [Int]) -> List<Pole> {
   inside = enclosed([copy ring], none, slices) else return []
   Pole.all.filter(pole => {
     beside = inside.filter(cell => [cell.floor, cell.ceiling].has(cells.parallel(pole.lat)))
-    beside.sum(cell => cell.east - cell.west) == world
+    beside.sum(cell => cell.east - cell.west) == world_width
   })
 }
 
@@ -273,7 +276,7 @@ fn as_meant(ring: [Vertex], slices: [Int]) -> List<Vertex>? {
 
   var meant = copy ring[..across.size]
   for i, line in across {
-    if (line.x2 - line.x1).abs() != world { continue }
+    if (line.x2 - line.x1).abs() != world_width { continue }
     if (line.y1 + line.y2).abs() != 2 * top and is_valid_alone(lines(ring), slices) { return none }
     meant[i].direction = if line.x1 < line.x2 { :east } else { :west }
   }
@@ -284,7 +287,7 @@ fn as_meant(ring: [Vertex], slices: [Int]) -> List<Vertex>? {
 fn wrapped_ring(ring: [Place]) -> List<Vertex> {
   ring.map(place => {
     laps = if place.lon > seam { 1 } else if place.lon < -seam { -1 } else { 0 }
-    Vertex { position: Position { lon: place.lon - laps * world, lat: place.lat } }
+    Vertex { position: Position { lon: place.lon - laps * world_width, lat: place.lat } }
   })
 }
 
@@ -302,12 +305,12 @@ pub fn lines_as_written(ring: [Place]) -> List<Line> {
     after = (i + 1) % ring.size
     line = lines([vertices[i], vertices[after]])[0]
     span = ring[after].lon - ring[i].lon
-    if span.abs() == world { Line { ..line, x2: line.x1 + span } } else { line }
+    if span.abs() == world_width { Line { ..line, x2: line.x1 + span } } else { line }
   })
 }
 
 fn is_full_turn_off_poles(line: Line) -> Bool {
-  (line.x2 - line.x1).abs() == world and (line.y1 + line.y2).abs() != 2 * top
+  (line.x2 - line.x1).abs() == world_width and (line.y1 + line.y2).abs() != 2 * top
 }
 
 // Whether a ring has to be refused for a 360° edge that's neither bare nor along a pole.
@@ -326,8 +329,8 @@ fn across_along_poles(ring: [Place], slices: [Int]) -> List<Vertex>? {
 
   var meant = wrapped_ring(ring)
   for i, line in across {
-    if line.x2 - line.x1 == world { meant[i].direction = :east }
-    if line.x1 - line.x2 == world { meant[i].direction = :west }
+    if line.x2 - line.x1 == world_width { meant[i].direction = :east }
+    if line.x1 - line.x2 == world_width { meant[i].direction = :west }
   }
 
   meant
@@ -335,7 +338,7 @@ fn across_along_poles(ring: [Place], slices: [Int]) -> List<Vertex>? {
 
 fn has_overlong_edge(ring: [Place]) -> Bool {
   for i, from in ring {
-    if (ring[(i + 1) % ring.size].lon - from.lon).abs() > world { return true }
+    if (ring[(i + 1) % ring.size].lon - from.lon).abs() > world_width { return true }
   }
 
   false
@@ -361,7 +364,7 @@ pub fn moved(written: WrittenPolygon, east: Int) -> WrittenPolygon {
 
 // The same meridians half a turn away, with the seam.
 pub fn opposite_slices(slices: [Int]) -> List<Int> {
-  Set.of(slices.map(lon => lon.floor_mod(world) - seam) + [seam]).keys().sorted()
+  Set.of(slices.map(lon => lon.floor_mod(world_width) - seam) + [seam]).keys().sorted()
 }
 
 // The same ground half a turn away. No cell may lie across longitude 0.
@@ -379,7 +382,7 @@ pub fn mended_ground(written: WrittenPolygon, slices: [Int]) -> List<Cell>? {
   if ground_as_written(written, slices) is some(found) { return found }
 
   lons = ([written.outer] + written.holes).flat_map(ring => ring.map(place => Int(place.lon)))
-  if lons.min() != 0 or lons.max() != world { return none }
+  if lons.min() != 0 or lons.max() != world_width { return none }
   opposite_ground(try ground_as_written(moved(written, -seam), opposite_slices(slices)))
 }
 
@@ -416,7 +419,7 @@ pub fn has_crossing(polygon: Polygon) -> Bool {
 // The west, south, east and north of the narrowest box. It tries each cell as the westernmost.
 pub fn box(ground: [Cell]) -> List<Int> {
   arcs = Set.of(ground.map(cell => cell.west)).keys().map(west => {
-    reaches = ground.map(cell => (cell.west - west).floor_mod(world) + cell.east - cell.west)
+    reaches = ground.map(cell => (cell.west - west).floor_mod(world_width) + cell.east - cell.west)
     (reaches.max() else panic("there's ground"), west)
   })
 
@@ -429,6 +432,6 @@ pub fn box(ground: [Cell]) -> List<Int> {
   expect south.below == 1 and north.below == 1
 
   (width, west) = arcs.sorted()[0]
-  east = if west + width > seam { west + width - world } else { west + width }
+  east = if west + width > seam { west + width - world_width } else { west + width }
   [west, Int(south.above), east, Int(north.above)]
 }

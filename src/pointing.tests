@@ -1,7 +1,7 @@
 // Checks the reasons that polygons from 0 to 360 are given, and the places that those point to.
 import decimal
 import random
-import ./cells { seam, top, with_copies, world }
+import ./cells { seam, top, with_copies, world_width }
 import ./geometries { WrittenPolygon }
 import ./grid { Polygon, degree }
 import ./growing { Canvas, Grower, on_map, undirected }
@@ -61,7 +61,7 @@ fn Message.moved_back(self) -> Message {
 fn Spot.is_on(self, given: WrittenPolygon) -> Bool {
   edges = ([given.outer] + given.holes).flat_map(ring => model.lines_as_written(ring))
   flattened = edges
-    .filter(line => (line.x2 - line.x1).abs() == world)
+    .filter(line => (line.x2 - line.x1).abs() == world_width)
     .map(line => cells.Line { ..line, x2: line.x1 })
   with_copies(edges + flattened).any(line => {
     (width, rise) = (line.x2 - line.x1, (line.y2 - line.y1) * 1_000_000)

@@ -9,7 +9,7 @@ import ./plane { Point, Segment }
 pub const slit_antarctica: Str =
   "-180 -70, -60 -65, 60 -75, 180 -70, 180 -90, 60 -90, -60 -90, -180 -90"
 
-pub const world: Str = "-180 -90 east, 180 -90, 180 90 west, -180 90"
+pub const world_mask: Str = "-180 -90 east, 180 -90, 180 90 west, -180 90"
 
 pub fn at(lon: Int, lat: Int) -> Position { Position { lon: lon * degree, lat: lat * degree } }
 

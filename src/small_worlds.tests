@@ -2,7 +2,7 @@
 // have no clear inside.
 import ./comparing { checked_split }
 import ./grid { Direction, Pole, Polygon, Position, Vertex, degree }
-import ./sketch { polygon, world }
+import ./sketch { polygon, world_mask }
 
 fn lattice(lons: [Int], lats: [Int], direction: Direction? = none) -> List<Vertex> {
   lons.flat_map(lon => lats.map(lat => Vertex { position: Position { lon, lat }, direction }))
@@ -46,7 +46,7 @@ test "every quadrilateral with a bare edge is judged as the model says" {
 }
 
 test "every four-sided hole with a bare edge is judged as the model says, in a mask or a cap" {
-  around = polygon(each(world, "-180 -20 east"))
+  around = polygon(each(world_mask, "-180 -20 east"))
   check_all(quadrilaterals_with_a_bare_edge(180 * degree)
     .map(hole => Polygon { ..around, holes: [hole] }))
 }
@@ -76,9 +76,9 @@ test "every triangular hole at the seam is judged as the model says" {
 
 test "every four-sided hole between the poles is judged as the model says, in a mask or a slit cap" {
   around = each(
-    polygon(world),
-    Polygon { ..polygon(world), pole: :north },
-    polygon("{world}; -180 10, -60 -20, 60 -90"),
+    polygon(world_mask),
+    Polygon { ..polygon(world_mask), pole: :north },
+    polygon("{world_mask}; -180 10, -60 -20, 60 -90"),
     polygon("-180 10, -60 90, 60 40, 180 10, 180 -90 west, -180 -90"),
   )
   points = lattice(in_degrees([-180, -60, 60]), in_degrees([-90, 10, 90]))

@@ -1,4 +1,4 @@
-import ./sketch { doubled, piece, polygon, slit_antarctica, world }
+import ./sketch { doubled, piece, polygon, slit_antarctica, world_mask }
 
 const pacific: Str = "160 -20, -160 -20, -160 20, 160 20"
 const left_half: Str = "-180 -20, -160 -20, -160 20, -180 20"
@@ -53,8 +53,8 @@ test "a spiral that's wider than the world has a piece for each lap" {
 }
 
 test "a mask of the whole world may have a hole across the seam" {
-  expect pieces.doubled_area(pieces_of("{world}; {pacific}")) == doubled(360 * 180 - 1600)
-  expect pieces_of("{world}; {world}") fails :only_holes
+  expect pieces.doubled_area(pieces_of("{world_mask}; {pacific}")) == doubled(360 * 180 - 1600)
+  expect pieces_of("{world_mask}; {world_mask}") fails :only_holes
 }
 
 test "a ring with no clear inside is refused" {
@@ -71,7 +71,7 @@ test "a ring with no clear inside is refused" {
     _,
   )
   expect pieces_of("170 0, 180 0, 180 90, 180 9") fails :tangled_ring(:outer, _)
-  expect pieces_of("{world}; 0 0, 180 0, 90 9") fails :half_world(:hole(1), _)
+  expect pieces_of("{world_mask}; 0 0, 180 0, 90 9") fails :half_world(:hole(1), _)
 }
 
 test "three edges through one fractional cut are refused" {
@@ -188,7 +188,7 @@ test "a bare edge is blamed before whatever is wrong with the cap that it would 
 
 test "a pole may be named just if the ring holds it, and changes nothing" {
   expect around(:south, slit_antarctica) == pieces_of(slit_antarctica)
-  for pole in Pole.all { expect around(pole, world) == pieces_of(world) }
+  for pole in Pole.all { expect around(pole, world_mask) == pieces_of(world_mask) }
   expect around(:north, slit_antarctica) fails :pole_not_circled
   expect around(:south, "-180 -70 east, 179 -70, 179 -90 west, -180 -90") fails :pole_not_circled
 }
@@ -200,37 +200,37 @@ test "a hole that goes round cuts out the one pole that's held, even on its larg
 
 test "in a mask, a hole cuts out the pole given, or the one it touches, or its smaller side" {
   peak = "-180 -60, -10 -60, 0 90, 10 -60"
-  expect around(:south, "{world}; {peak}")
+  expect around(:south, "{world_mask}; {peak}")
     == [piece("-180 -60, -10 -60, 0 90, -180 90"), piece("0 90, 10 -60, 180 -60, 180 90")]
-  expect pieces_of("{world}; {peak}")
+  expect pieces_of("{world_mask}; {peak}")
     == [piece("-180 -90, 180 -90, 180 -60, 10 -60, 0 90, -10 -60, -180 -60")]
-  expect pieces_of("{world}; 180 80 east; 180 -60 east")
+  expect pieces_of("{world_mask}; 180 80 east; 180 -60 east")
     == [piece("-180 -60, 180 -60, 180 80, -180 80")]
 }
 
 test "holes that go round still have to lie inside the outer ring, and outside each other" {
   expect pieces_of("{slit_antarctica}; 0 {each(-72, -60)} east") fails :misplaced_hole(_)
-  expect pieces_of("{world}; 0 -60 east; 0 -70 east") fails :misplaced_hole(_)
-  expect pieces_of("{world}; 0 -60 east; 0 -80, 9 -80, 0 -70") fails :misplaced_hole(_)
-  expect around(:north, "{world}; 0 80 east; 0 -60 east") fails :misplaced_hole(_)
+  expect pieces_of("{world_mask}; 0 -60 east; 0 -70 east") fails :misplaced_hole(_)
+  expect pieces_of("{world_mask}; 0 -60 east; 0 -80, 9 -80, 0 -70") fails :misplaced_hole(_)
+  expect around(:north, "{world_mask}; 0 80 east; 0 -60 east") fails :misplaced_hole(_)
 }
 
 test "a hole that tapers isn't taken for a cap, whatever the outer ring" {
-  outer: Str = each(world, "0 -30 east", "-180 -30 east, 180 -30, 180 30 west, -180 30")
+  outer: Str = each(world_mask, "0 -30 east", "-180 -30 east, 180 -30, 180 30 west, -180 30")
   hole: Str = each(tapered_band, "-180 10, 180 10, 60 -5, -60 -5")  // This is half the world.
   expect pieces_of("{outer}; 0 -20, 9 -20, 0 -15; {hole}") fails :bare_edge(:hole(2), _)
 }
 
 test "a direction makes that hole a band, and a pole makes it a cap" {
-  expect pieces.doubled_area(pieces_of("{world}; -180 20 east, 180 20, 180 10, 60 5, -60 5"))
+  expect pieces.doubled_area(pieces_of("{world_mask}; -180 20 east, 180 20, 180 10, 60 5, -60 5"))
     == doubled(360 * 180 - 4200)
-  expect pieces.doubled_area(around(:north, "{world}; {tapered_band}"))
+  expect pieces.doubled_area(around(:north, "{world_mask}; {tapered_band}"))
     == doubled(360 * 180 - 29_400)
 }
 
 test "a hole's bare edge isn't blamed if it lies along the hole's own pole" {
   antarctica = "-180 -70, -60 -65, 60 -75, 180 -70, 180 -90, -180 -90"
-  expect pieces.doubled_area(pieces_of("{world}; {antarctica}")) == doubled(360 * 180 - 7200)
+  expect pieces.doubled_area(pieces_of("{world_mask}; {antarctica}")) == doubled(360 * 180 - 7200)
   expect pieces_of("{pacific}; {antarctica}") fails :only_hole_circles(:hole(1))
 }
 
