@@ -1,16 +1,17 @@
 // Each command, from the bytes that it reads to the text that it prints.
 import printf
 import ./explaining
-import ./fixing { Output }
-import ./geojson
-import ./geometries
-import ./reading
+import ./fixing
+import ./geojson_input
+import ./geojson_output
+import ./output { Output }
 import ./shapes { Refused, Shape, SplitShape }
-import ./writing
+import ./shapes_input
+import ./shapes_output
 
 fn split_all(input: [u8]) -> List<SplitShape> {
   var done = List<SplitShape>()
-  for index, shape in reading.whole_shapes(input) {
+  for index, shape in shapes_input.whole_shapes(input) {
     done.push(shape.split() catch refused {
       fail Refused { message: "{shapes.label(index, shape.name)}: {refused.message}" }
     })
@@ -19,9 +20,9 @@ fn split_all(input: [u8]) -> List<SplitShape> {
   done
 }
 
-pub fn split(input: [u8]) -> Text { writing.split_shapes(split_all(input)) }
+pub fn split(input: [u8]) -> Text { shapes_output.split_shapes(split_all(input)) }
 
-pub fn split_to_geojson(input: [u8]) -> Text { geojson.feature_collection(split_all(input)) }
+pub fn split_to_geojson(input: [u8]) -> Text { geojson_output.feature_collection(split_all(input)) }
 
 pub fn explain(input: [u8]) -> Text {
   var text = ""
@@ -35,15 +36,15 @@ pub fn explain(input: [u8]) -> Text {
 
 pub fn join(input: [u8]) -> Text {
   var done = List<Shape>()
-  for index, shape in reading.pieced_shapes(input) {
+  for index, shape in shapes_input.pieced_shapes(input) {
     done.push(shape.join() catch refused {
       fail Refused { message: "{shapes.label(index, shape.name)}: {refused.message}" }
     })
   }
 
-  writing.whole_shapes(done)
+  shapes_output.whole_shapes(done)
 }
 
 pub fn fix(input: [u8], adds_boxes: Bool) -> Output {
-  fixing.fix(geometries.parse(input).root(), adds_boxes)
+  fixing.fix(geojson_input.parse(input).root(), adds_boxes)
 }

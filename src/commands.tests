@@ -7,6 +7,7 @@ import ./comparing { try_split }
 import ./grid { Direction, Pole, Polygon, Position, Vertex, degree }
 import ./growing { Canvas, Grower }
 import ./model
+import ./output { Output }
 import ./pieces { Piece }
 import ./plane { Fraction, Point }
 import ./printed_rings { check_ring, fine }

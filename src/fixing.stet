@@ -2,14 +2,12 @@
 // Everything else is kept as it is.
 import json { Node }
 import ./bounds { Bounds }
-import ./geojson
-import ./geometries { kind_of, member }
+import ./geojson_input { kind_of, member }
+import ./geojson_output
 import ./mending
+import ./output { Output }
 import ./shapes { Refused }
 import ./verbatim { Object, compact }
-
-// What a command prints, and a message for each geometry that it refused but carried on past.
-pub data Output { text: Text, refusals: List<Text> = [] }
 
 type Fixer { adds_boxes: Bool, refusals: List<Text> = [], has_mended: Bool = false }
 
@@ -18,7 +16,7 @@ data Boxed { geometry: Object, bounds: Bounds }
 
 // Returns none if the geometry is refused.
 fn Fixer.mend(edit self, geometry: Node, number: Int) -> Boxed? {
-  mended = mending.mend(geometries.polygons(geometry)) catch Refused(refused) {
+  mended = mending.mend(geojson_input.polygons(geometry)) catch Refused(refused) {
     @refusals.push("feature {number}: {refused.message}")
     return none
   }
@@ -26,21 +24,21 @@ fn Fixer.mend(edit self, geometry: Node, number: Int) -> Boxed? {
   @has_mended = true
   var object = Object.of(geometry)
   object.set("type", `"MultiPolygon"`)
-  object.set("coordinates", geojson.coordinates(mended.pieces))
+  object.set("coordinates", geojson_output.coordinates(mended.pieces))
   Boxed { geometry: object, bounds: mended.bounds }
 }
 
 // Returns none if the geometry is to be kept, with any boxes that it has.
 fn Fixer.boxed(edit self, geometry: Node, number: Int) -> Boxed? {
-  if geometries.needs_mending(geometry) { return @mend(geometry, number) }
+  if geojson_input.needs_mending(geometry) { return @mend(geometry, number) }
   if not @adds_boxes { return none }
-  box = try geometries.box(geometry)
+  box = try geojson_input.box(geometry)
   Boxed { geometry: Object.of(geometry), bounds: box }
 }
 
 fn Fixer.lone_geometry(edit self, geometry: Node) -> Text {
   var boxed = @boxed(geometry, 1) else return compact(geometry)
-  boxed.geometry.set("bbox", geojson.bbox(boxed.bounds))
+  boxed.geometry.set("bbox", geojson_output.bbox(boxed.bounds))
   boxed.geometry.json()
 }
 
@@ -53,7 +51,7 @@ fn Fixer.feature(edit self, feature: Node, number: Int) -> Text {
   var object = Object.of(feature)
   boxed.geometry.remove("bbox")
   object.set("geometry", boxed.geometry.json())
-  object.set("bbox", geojson.bbox(boxed.bounds))
+  object.set("bbox", geojson_output.bbox(boxed.bounds))
   object.json()
 }
 

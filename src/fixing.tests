@@ -5,12 +5,13 @@ import ./degrees { Place }
 import ./grid { Polygon, degree, full_turn, half_turn }
 import ./growing { Canvas, Grower, undirected }
 import ./model
+import ./output { Output }
 import ./printed_rings { check_ring, fine }
 import ./sketch { geometry }
 
-fn fixed(text: Str) -> Output { fix(geometries.parse(text).root(), adds_boxes: false) }
+fn fixed(text: Str) -> Output { fix(geojson_input.parse(text).root(), adds_boxes: false) }
 
-fn with_boxes(text: Str) -> Output { fix(geometries.parse(text).root(), adds_boxes: true) }
+fn with_boxes(text: Str) -> Output { fix(geojson_input.parse(text).root(), adds_boxes: true) }
 
 const wedge: Str = "[[[170,0],[-170,0],[170,10]]]"
 
@@ -151,7 +152,7 @@ fn is_fixed(edit rng: Rng, polygon: Polygon, is_from_zero: Bool) -> Bool {
   expect fixed(output.text) == output
   boxed = with_boxes(input)
   expect with_boxes(boxed.text) == boxed
-  expect (boxed == output) == geometries.needs_mending(json.parse(input).root())
+  expect (boxed == output) == geojson_input.needs_mending(json.parse(input).root())
 
   mended = mending.mend([written]) catch _ {
     expect output.text == input
@@ -160,7 +161,7 @@ fn is_fixed(edit rng: Rng, polygon: Polygon, is_from_zero: Bool) -> Bool {
 
   expect output.refusals.is_empty()
   document = json.parse(output.text)
-  expect not geometries.needs_mending(document.root())
+  expect not geojson_input.needs_mending(document.root())
   if output.text == input { return true }
 
   pieces = mended.pieces

@@ -4,7 +4,7 @@ import io
 import json
 import system
 import ./commands
-import ./fixing { Output }
+import ./output { Output }
 import ./shapes { Refused }
 
 // Splits map shapes at the date line, and joins them again. `fix` reads GeoJSON, and the others

@@ -1,7 +1,7 @@
 // Splits GeoJSON's polygons, which have no directions to say what their 360° edges mean.
 import ./bounds { Bounds }
 import ./degrees { Place }
-import ./geometries { WrittenPolygon }
+import ./geojson_input { WrittenPolygon }
 import ./grid { Direction, Pole, Polygon, Vertex, full_turn, half_turn }
 import ./moving
 import ./pieces { Piece }

@@ -1,7 +1,7 @@
 // A slow, plain reading of the spec, which calls none of the program's geometry.
 import ./cells { Cell, Line, Pass, Ratio, Strip, seam, top, with_copies, world_width }
 import ./degrees { Place }
-import ./geometries { WrittenPolygon }
+import ./geojson_input { WrittenPolygon }
 import ./grid { Pole, Polygon, Position, Vertex }
 import ./pieces { Piece }
 import ./plane { Point }

@@ -2,7 +2,7 @@
 import decimal
 import random
 import ./cells { seam, top, with_copies, world_width }
-import ./geometries { WrittenPolygon }
+import ./geojson_input { WrittenPolygon }
 import ./grid { Polygon, degree }
 import ./growing { Canvas, Grower, on_map, undirected }
 import ./mending

@@ -1,6 +1,6 @@
 // Short ways for tests to write shapes, in whole degrees.
 import ./degrees { Place }
-import ./geometries { WrittenPolygon }
+import ./geojson_input { WrittenPolygon }
 import ./grid { Direction, Polygon, Position, Vertex, degree }
 import ./pieces { Piece }
 import ./plane { Point, Segment }

@@ -1,6 +1,7 @@
-// Reads the JSON input. Unknown fields are refused, so that a misspelled "holes" isn't lost.
+// Reads the program's own format: shapes for `split` and `explain`, and pieces for `join`. Unknown
+// fields are refused, so that a misspelled "holes" isn't lost.
 import json { Node }
-import ./geometries
+import ./geojson_input
 import ./grid {
   Direction, Latitude, Longitude, Pole, Polygon, Position, Vertex, full_turn, half_turn,
   quarter_turn,
@@ -49,14 +50,14 @@ fn shape(node: Node) -> Shape {
 }
 
 fn refuse_geojson(root: Node) {
-  _ = geometries.kind_of(root) catch _ { return }
+  _ = geojson_input.kind_of(root) catch _ { return }
   fail root.error(`is GeoJSON, which this command doesn't read; try "dateline fix"`)
 }
 
 fn each_shape<T: Owned>(input: [u8], read_shape: fn(Node) -> T fails json.Error) -> List<T> {
   document = json.parse(input) catch e {
     // `fix` would accept a repeated name, as in a feature's properties.
-    if e.cause is :duplicate_name { refuse_geojson(geometries.parse(input).root()) }
+    if e.cause is :duplicate_name { refuse_geojson(geojson_input.parse(input).root()) }
     fail e
   }
 

@@ -3,7 +3,7 @@ import json
 import ./bounds { Bounds }
 import ./degrees { Angle }
 import ./explaining
-import ./geometries
+import ./geojson_input
 import ./grid { Longitude, Position, degree, half_turn }
 import ./pieces { Piece }
 import ./plane { Fraction, Point }
@@ -63,7 +63,7 @@ fn gained(from: Point, to: Point) -> List<Waypoint> {
 
 fn closed_with_short_edges(ring: [Point]) -> List<Waypoint> {
   // So it doesn't need mending again.
-  claim geometries.fits_flat_map(result.map(waypoint => Angle.of(waypoint.lon)), is_ring: true)
+  claim geojson_input.fits_flat_map(result.map(waypoint => Angle.of(waypoint.lon)), is_ring: true)
 
   var closed: List<Waypoint> = [Waypoint.at(ring[0])]
   for i, from in ring {

@@ -1,4 +1,4 @@
-// Writes the JSON output, with a line for each piece.
+// Writes the program's own format, for `split` and `join`, with a line for each piece or polygon.
 import json
 import ./bounds { Bounds }
 import ./explaining
