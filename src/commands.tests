@@ -12,6 +12,12 @@ import ./pieces { Piece }
 import ./plane { Fraction, Point }
 import ./printed_rings { check_ring, fine }
 
+// Without its directions, an outer ring seldom goes round the world.
+fn as_drawn(polygon: Polygon, may_circle: Bool) -> Polygon {
+  if may_circle { return polygon }
+  Polygon { ..polygon, outer: polygon.outer.map(vertex => Vertex { position: vertex.position }) }
+}
+
 // Mostly an island, so that a shape's polygons leave gaps between them. Homes are on a coarse grid,
 // so that gaps are sometimes equal.
 fn drawn_polygon(edit rng: Rng) -> Polygon {
@@ -21,19 +27,13 @@ fn drawn_polygon(edit rng: Rng) -> Polygon {
     Canvas { home, reach: 20 * degree },
     Canvas { home, reach: 20 * degree, step: 5 * degree },
   ]
-  var grower = Grower { rng: random.new(rng.next()), canvas: canvases[rng.below(3)] }
-  var polygon = Polygon { outer: [] }
+  var grower = Grower(rng.next(), canvases[rng.below(3)])
   may_circle = rng.chance(0.1)
-  for _ in 0..30 {
-    var candidate = grower.edited(polygon)
-    if not may_circle {
-      candidate.outer = candidate.outer.map(v => Vertex { position: v.position })
-    }
+  grown = grower.grow(Polygon { outer: [] }, 30, :ordinary, candidate => {
+    try_split(as_drawn(candidate, may_circle)) is not none
+  })
 
-    if try_split(candidate) is not none { polygon = candidate }
-  }
-
-  if polygon.outer.is_empty() { drawn_polygon(edit rng) } else { polygon }
+  if grown.outer.is_empty() { drawn_polygon(edit rng) } else { as_drawn(grown, may_circle) }
 }
 
 fn drawn_shapes(seed: u64) -> List<Shape> {
@@ -46,16 +46,14 @@ fn drawn_shapes(seed: u64) -> List<Shape> {
 
 // Polygons as wide as the world, whose long edges often end at a fractional cut.
 fn wide_shapes(seed: u64) -> List<Shape> {
-  var grower = Grower { rng: random.new(seed), canvas: Canvas { step: each(1, 15 * degree) } }
-  var all = List<Shape>()
+  var grower = Grower.on_each_grid(seed), all = List<Shape>()
   for round in 0..6 {
-    var polygon = Polygon { outer: if round % 2 == 0 { [] } else { grower.flat_map_ring() } }
-    for _ in 0..15 {
-      candidate = grower.edited(polygon)
-      if try_split(candidate) is none { continue }
-      polygon = candidate
-      all.push(Shape { name: none, polygons: [polygon] })
-    }
+    start = Polygon { outer: if round % 2 == 0 { [] } else { grower.flat_map_ring() } }
+    _ = grower.grow(start, 15, :ordinary, candidate => {
+      if try_split(candidate) is none { return false }
+      all.push(Shape { name: none, polygons: [candidate] })
+      true
+    })
   }
 
   all

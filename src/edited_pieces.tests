@@ -3,7 +3,7 @@ import random { Rng }
 import ./cells { seam, world_width }
 import ./comparing { try_split }
 import ./grid { Polygon, Position, Vertex, degree }
-import ./growing { Canvas, Grower }
+import ./growing { Grower }
 import ./joining { join }
 import ./model
 import ./pieces { Piece }
@@ -95,15 +95,14 @@ fn damaged(edit rng: Rng, take all: List<Piece>, others: [Piece]) -> List<Piece>
 }
 
 test "join gives back the ground of damaged pieces, or refuses them" (seed: u64) {
-  var grower = Grower { rng: random.new(seed), canvas: Canvas { step: each(1, 30 * degree) } }
-  var polygon = Polygon { outer: if grower.rng.chance(0.5) { [] } else { grower.flat_map_ring() } }
-  strip = try_split(winding_strip(edit grower.rng)) else panic("a strip is valid")
-  for _ in 0..30 {
-    candidate = grower.edited(polygon)
-    found = try_split(candidate) else continue
-    polygon = candidate
+  var grower = Grower.on_each_grid(seed, coarse_degrees: 30), rng = random.new(grower.rng.next())
+  start = Polygon { outer: if rng.chance(0.5) { [] } else { grower.flat_map_ring() } }
+  strip = try_split(winding_strip(edit rng)) else panic("a strip is valid")
+  _ = grower.grow(start, 30, :ordinary, candidate => {
+    found = try_split(candidate) else return false
     _ = is_joined(straightened(found, _ => true))
-    _ = is_joined(damaged(edit grower.rng, found, strip))
-    _ = is_joined(damaged(edit grower.rng, straightened(strip, _ => true), found))
-  }
+    _ = is_joined(damaged(edit rng, found, strip))
+    _ = is_joined(damaged(edit rng, straightened(strip, _ => true), found))
+    true
+  })
 }

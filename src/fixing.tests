@@ -2,8 +2,8 @@
 import decimal
 import random { Rng }
 import ./degrees { Place }
-import ./grid { Polygon, degree, full_turn, half_turn }
-import ./growing { Canvas, Grower, undirected }
+import ./grid { Polygon, full_turn, half_turn }
+import ./growing { Grower }
 import ./model
 import ./output { Output }
 import ./printed_rings { check_ring, fine }
@@ -179,14 +179,11 @@ fn is_fixed(edit rng: Rng, polygon: Polygon, is_from_zero: Bool) -> Bool {
 }
 
 test "a fixed polygon has its pieces and box, has no long edge, and stays fixed" (seed: u64) {
-  var grower = Grower { rng: random.new(seed), canvas: Canvas { step: each(1, 15 * degree) } }
+  var grower = Grower.on_each_grid(seed), rng = random.new(grower.rng.next())
   is_from_zero = each(false, true)
   for round in 0..6 {
-    var grown = Polygon { outer: if round == 0 { [] } else { grower.flat_map_ring() } }
-    for _ in 0..15 {
-      candidate = undirected(grower.edited(grown))
-      if is_fixed(edit grower.rng, candidate, is_from_zero) { grown = candidate }
-    }
+    start = Polygon { outer: if round == 0 { [] } else { grower.flat_map_ring() } }
+    _ = grower.grow(start, 15, :ordinary, candidate => is_fixed(edit rng, candidate, is_from_zero))
   }
 }
 

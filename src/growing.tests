@@ -1,6 +1,8 @@
 // Grows polygons by random edits.
 import random { Rng }
-import ./grid { Direction, Pole, Polygon, Position, Vertex, full_turn, half_turn, quarter_turn }
+import ./grid {
+  Direction, Pole, Polygon, Position, Vertex, degree, full_turn, half_turn, quarter_turn,
+}
 
 // Rings start within `reach` of `home`, and their coordinates go by `step`.
 pub data Canvas {
@@ -10,6 +12,13 @@ pub data Canvas {
 }
 
 pub data Grower { rng: Rng, canvas: Canvas }
+
+pub fn Grower.new(seed: u64, canvas: Canvas) -> Grower { Grower { rng: random.new(seed), canvas } }
+
+// Runs the test on the full grid, and again on a coarse one, where rings often touch.
+pub fn Grower.on_each_grid(seed: u64, coarse_degrees: Int = 15) -> Grower {
+  Grower(seed, Canvas { step: each(1, coarse_degrees * degree) })
+}
 
 fn Grower.offset(edit self, limit: Int) -> Int {
   steps = limit / @canvas.step
@@ -100,7 +109,7 @@ pub fn Grower.pierced(edit self, take polygon: Polygon) -> Polygon {
   polygon
 }
 
-pub fn Grower.edited(edit self, take polygon: Polygon) -> Polygon {
+fn Grower.edited(edit self, take polygon: Polygon) -> Polygon {
   is_first = polygon.outer.is_empty()
   match @rng.below(10) {
     0..=2 if is_first => polygon.outer = @circle()
@@ -118,11 +127,41 @@ pub fn Grower.edited(edit self, take polygon: Polygon) -> Polygon {
   polygon
 }
 
-// Leaves out what GeoJSON can't express.
-pub fn undirected(polygon: Polygon) -> Polygon {
-  all = ([polygon.outer] + polygon.holes).map(ring => ring.map(vertex => Vertex {
-    position: vertex.position,
-  }))
+// Piercing edits often add a hole which goes round the world.
+pub type Edits = ordinary | piercing
 
-  Polygon { outer: all[0], holes: copy all[1..] }
+// Tries this many edits in turn, and keeps those that `accepts` does. It isn't asked about `start`.
+pub fn Grower.grow<E>(
+  edit self,
+  take start: Polygon,
+  count: Int,
+  edits: Edits,
+  accepts: fn(Polygon) -> Bool fails E,
+) -> Polygon {
+  var grown = start
+  for _ in 0..count {
+    candidate = match edits {
+      :ordinary => @edited(grown)
+      :piercing => @pierced(grown)
+    }
+
+    if accepts(candidate) { grown = candidate }
+  }
+
+  grown
+}
+
+// Gives `accepts` some rings that flat maps write, and then piercing edits of each, even if the
+// ring itself wasn't accepted.
+pub fn Grower.grow_flat_maps<E>(
+  edit self,
+  rings: Int,
+  edits: Int,
+  accepts: fn(Polygon) -> Bool fails E,
+) {
+  for _ in 0..rings {
+    start = Polygon { outer: @flat_map_ring() }
+    _ = accepts(start)
+    _ = @grow(start, edits, :piercing, accepts)
+  }
 }

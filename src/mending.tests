@@ -1,7 +1,6 @@
-import random
 import ./cells { Cell }
 import ./grid { degree }
-import ./growing { Canvas, Grower, undirected }
+import ./growing { Grower }
 import ./model
 import ./sketch { as_written, doubled, piece, polygon, written }
 import ./small_worlds
@@ -187,24 +186,18 @@ test "every quadrilateral from 0 to 360 is mended as the model says, alone or as
 }
 
 test "what's mended from -180 to 180 is mended from 0 to 360 too, as the model says" (seed: u64) {
-  var grower = Grower { rng: random.new(seed), canvas: Canvas { step: each(1, 15 * degree) } }
-  for _ in 0..8 {
-    var grown = undirected(Polygon { outer: grower.flat_map_ring() }), candidate = grown
-    for _ in 0..8 {
-      is_mended_from_zero = is_mended(model.moved(as_written(candidate), half_turn))
-      if is_mended(as_written(candidate)) {
-        lons = candidate.outer.map(vertex => vertex.position.lon)
-        expect is_mended_from_zero or not (lons.has(-half_turn) and lons.has(half_turn))
-        grown = candidate
-      }
-
-      candidate = undirected(grower.pierced(grown))
-    }
-  }
+  var grower = Grower.on_each_grid(seed)
+  grower.grow_flat_maps(rings: 8, edits: 7, candidate => {
+    is_mended_from_zero = is_mended(model.moved(as_written(candidate), half_turn))
+    if not is_mended(as_written(candidate)) { return false }
+    lons = candidate.outer.map(vertex => vertex.position.lon)
+    expect is_mended_from_zero or not (lons.has(-half_turn) and lons.has(half_turn))
+    true
+  })
 }
 
 test "the rings of a map with another middle are mended as the model says" (seed: u64) {
-  var grower = Grower { rng: random.new(seed), canvas: Canvas { step: each(1, 15 * degree) } }
+  var grower = Grower.on_each_grid(seed)
   for _ in 0..10 {
     ring = as_written(Polygon { outer: grower.flat_map_ring() }).outer
     for middle in [-180 * degree, 1, 150 * degree, 180 * degree] {
@@ -216,14 +209,11 @@ test "the rings of a map with another middle are mended as the model says" (seed
 }
 
 test "the rings that flat maps write are mended as the model says, with any holes" (seed: u64) {
-  var grower = Grower { rng: random.new(seed), canvas: Canvas { step: each(1, 15 * degree) } }
+  var grower = Grower.on_each_grid(seed)
   for _ in 0..8 {
-    var grown = undirected(Polygon { outer: grower.flat_map_ring() })
-    if not is_mended(as_written(grown)) { continue }
-    for _ in 0..8 {
-      candidate = undirected(grower.pierced(grown))
-      if is_mended(as_written(candidate)) { grown = candidate }
-    }
+    start = Polygon { outer: grower.flat_map_ring() }
+    if not is_mended(as_written(start)) { continue }
+    _ = grower.grow(start, 8, :piercing, candidate => is_mended(as_written(candidate)))
   }
 }
 
@@ -251,12 +241,6 @@ test "every quadrilateral has the same ground from 0 to 360 as from -180 to 180,
 }
 
 test "a polygon that's grown has the same ground from 0 to 360 as from -180 to 180" (seed: u64) {
-  var grower = Grower { rng: random.new(seed), canvas: Canvas { step: each(1, 30 * degree) } }
-  for _ in 0..8 {
-    var grown = undirected(Polygon { outer: grower.flat_map_ring() }), candidate = grown
-    for _ in 0..8 {
-      if is_mended_alike(as_written(candidate)) { grown = candidate }
-      candidate = undirected(grower.pierced(grown))
-    }
-  }
+  var grower = Grower.on_each_grid(seed, coarse_degrees: 30)
+  grower.grow_flat_maps(rings: 8, edits: 7, candidate => is_mended_alike(as_written(candidate)))
 }

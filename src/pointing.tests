@@ -1,10 +1,9 @@
 // Checks the reasons that polygons from 0 to 360 are given, and the places that those point to.
 import decimal
-import random
 import ./cells { seam, top, with_copies, world_width }
 import ./geojson_input { WrittenPolygon }
 import ./grid { Polygon, degree }
-import ./growing { Canvas, Grower, on_map, undirected }
+import ./growing { Grower, on_map }
 import ./mending
 import ./model
 import ./shapes { Refused }
@@ -106,14 +105,8 @@ test "every quadrilateral from 0 to 360 that's refused has its reason from furth
 }
 
 test "a grown polygon from 0 to 360 that's refused has its reason from further west" (seed: u64) {
-  var grower = Grower { rng: random.new(seed), canvas: Canvas { step: each(1, 15 * degree) } }
-  for _ in 0..8 {
-    var grown = undirected(Polygon { outer: grower.flat_map_ring() }), candidate = grown
-    for _ in 0..12 {
-      if not is_refused_from_zero(candidate) { grown = candidate }
-      candidate = undirected(grower.pierced(grown))
-    }
-  }
+  var grower = Grower.on_each_grid(seed)
+  grower.grow_flat_maps(rings: 8, edits: 11, candidate => not is_refused_from_zero(candidate))
 }
 
 test "two holes that cut out the south pole are reported there" {

@@ -1,5 +1,4 @@
 // Compares each polygon that's grown, and each edit that's tried on it, with the model.
-import random
 import ./comparing { checked_split, try_split }
 import ./grid { Pole, Polygon, Position, Vertex, degree, half_turn, quarter_turn }
 import ./growing { Canvas, Grower, on_map }
@@ -8,14 +7,13 @@ import ./model
 import ./pieces { Piece }
 
 // Passes `judge` each polygon that's tried, with its pieces unless it's refused.
-fn grow<E>(seed: u64, canvas: Canvas, judge: fn(Polygon, List<Piece>?) fails E) {
-  var grower = Grower { rng: random.new(seed), canvas }, polygon = Polygon { outer: [] }
-  for _ in 0..75 {
-    candidate = grower.edited(polygon)
+fn grow_and_split<E>(seed: u64, canvas: Canvas, judge: fn(Polygon, List<Piece>?) fails E) {
+  var grower = Grower(seed, canvas)
+  _ = grower.grow(Polygon { outer: [] }, 75, :ordinary, candidate => {
     outcome = checked_split(candidate)
     judge(candidate, outcome)
-    if outcome is not none { polygon = candidate }
-  }
+    outcome is not none
+  })
 }
 
 fn positions(ring: [Vertex]) -> List<(Int, Int)> {
@@ -25,7 +23,7 @@ fn positions(ring: [Vertex]) -> List<(Int, Int)> {
 test "on the full grid, just the valid polygons are split, and each joins to its own vertices" (
   seed: u64,
 ) {
-  grow(seed, Canvas {}, (polygon, outcome) => {
+  grow_and_split(seed, Canvas {}, (polygon, outcome) => {
     if outcome is some(found) {
       joined = join(found)
       expect joined.size == 1
@@ -47,7 +45,7 @@ fn moved_east(ring: [Vertex], distance: Int) -> List<Vertex> {
 
 // Here rings often touch each other, the seam and the poles.
 test "on a coarse grid, just the valid polygons are split, wherever the seam is" (seed: u64) {
-  grow(seed, Canvas { step: each(15, 30, 45) * degree }, (polygon, outcome) => {
+  grow_and_split(seed, Canvas { step: each(15, 30, 45) * degree }, (polygon, outcome) => {
     clear_of_seam = Polygon {
       ..polygon,
       outer: moved_east(polygon.outer, 7),
@@ -63,13 +61,13 @@ test "on a coarse grid, just the valid polygons are split, wherever the seam is"
 // Here nearly every cut is a fraction, and a piece may be far less than a grid square.
 test "shapes a few millionths wide at the seam are split as the model says" (seed: u64) {
   home = Position { lon: half_turn, lat: each(0, quarter_turn, 5 - quarter_turn) }
-  grow(seed, Canvas { home, reach: each(4, 12) }, (_, _) => {})
+  grow_and_split(seed, Canvas { home, reach: each(4, 12) }, (_, _) => {})
 }
 
 test "the bands, slit caps and masks that flat maps write are judged as the model says" (
   seed: u64,
 ) {
-  var grower = Grower { rng: random.new(seed), canvas: Canvas { step: each(1, 15 * degree) } }
+  var grower = Grower.on_each_grid(seed)
   for _ in 0..20 {
     outer = grower.flat_map_ring()
     for pole in [none, Pole.north, Pole.south] { _ = checked_split(Polygon { outer, pole }) }
@@ -79,22 +77,19 @@ test "the bands, slit caps and masks that flat maps write are judged as the mode
 test "masks and slit caps with holes that go round are split and joined as the model says" (
   seed: u64,
 ) {
-  var grower = Grower { rng: random.new(seed), canvas: Canvas { step: each(1, 15 * degree) } }
+  var grower = Grower.on_each_grid(seed)
   var polygon = Polygon { outer: grower.flat_map_ring() }
   while model.held_poles(polygon.outer, model.meridians([polygon])).is_empty() {
     polygon.outer = grower.flat_map_ring()
   }
 
-  for _ in 0..40 {
-    candidate = grower.pierced(polygon)
-    if checked_split(candidate) is not none { polygon = candidate }
-  }
+  _ = grower.grow(polygon, 40, :piercing, candidate => checked_split(candidate) is not none)
 }
 
 test "any ring that a flat map writes is judged as the model says, with a hole that goes round" (
   seed: u64,
 ) {
-  var grower = Grower { rng: random.new(seed), canvas: Canvas { step: each(1, 15 * degree) } }
+  var grower = Grower.on_each_grid(seed)
   for _ in 0..40 {
     outer = grower.flat_map_ring()
     _ = checked_split(grower.pierced(Polygon { outer }))
