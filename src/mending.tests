@@ -2,10 +2,8 @@ import ./cells { Cell }
 import ./grid { degree }
 import ./growing { Grower }
 import ./model
-import ./sketch { as_written, doubled, piece, polygon, written }
+import ./sketch { as_written, doubled, piece, polygon, world_box, written }
 import ./small_worlds
-
-const world_box: Str = "-180 -90, 180 -90, 180 90, -180 90"
 
 fn mended(given: WrittenPolygon) -> List<Piece> { mend([given]).pieces }
 
@@ -130,6 +128,10 @@ test "the remedies that the messages offer work" {
     == [piece("-180 0, -60 0, 60 0, 180 0, 180 90, -180 90")]
 }
 
+fn quadrilaterals_alone_or_as_holes() -> List<WrittenPolygon> {
+  small_worlds.bare_quadrilaterals(around: each(none, world_box)).map(as_written)
+}
+
 fn ground_of(found: [Piece], slices: [Int]) -> List<Cell> {
   cells.merged(found.map(each => model.drawn_ground(each, slices) else panic("a piece is tangled")))
 }
@@ -157,12 +159,8 @@ fn is_mended(given: WrittenPolygon) -> Bool {
 }
 
 test "every quadrilateral with a bare edge is mended as the model says, alone or as a hole" {
-  is_hole = each(false, true)
-  all = small_worlds.quadrilaterals_with_a_bare_edge(each(-180, 180) * degree).map(ring => {
-    if is_hole { Polygon { ..polygon(world_box), holes: [ring] } } else { Polygon { outer: ring } }
-  })
-
-  expect 0 < all.map(as_written).count(is_mended) < all.size
+  all = quadrilaterals_alone_or_as_holes()
+  expect 0 < all.count(is_mended) < all.size
 }
 
 test "every quadrilateral with a 360° edge that isn't bare is mended as the model says" {
@@ -177,12 +175,8 @@ test "every quadrilateral with a 360° edge that isn't bare is mended as the mod
 }
 
 test "every quadrilateral from 0 to 360 is mended as the model says, alone or as a hole" {
-  is_hole = each(false, true)
-  all = small_worlds.quadrilaterals_with_a_bare_edge(each(-180, 180) * degree).map(ring => {
-    if is_hole { Polygon { ..polygon(world_box), holes: [ring] } } else { Polygon { outer: ring } }
-  })
-
-  expect 0 < all.count(each => is_mended(model.moved(as_written(each), half_turn))) < all.size
+  all = quadrilaterals_alone_or_as_holes()
+  expect 0 < all.count(each => is_mended(model.moved(each, half_turn))) < all.size
 }
 
 test "what's mended from -180 to 180 is mended from 0 to 360 too, as the model says" (seed: u64) {
@@ -232,12 +226,8 @@ fn is_mended_alike(west: WrittenPolygon) -> Bool {
 }
 
 test "every quadrilateral has the same ground from 0 to 360 as from -180 to 180, alone or as a hole" {
-  is_hole = each(false, true)
-  all = small_worlds.quadrilaterals_with_a_bare_edge(each(-180, 180) * degree).map(ring => {
-    if is_hole { Polygon { ..polygon(world_box), holes: [ring] } } else { Polygon { outer: ring } }
-  })
-
-  expect all.map(as_written).count(is_mended_alike) > 0
+  all = quadrilaterals_alone_or_as_holes()
+  expect all.count(is_mended_alike) > 0
 }
 
 test "a polygon that's grown has the same ground from 0 to 360 as from -180 to 180" (seed: u64) {

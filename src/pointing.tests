@@ -2,12 +2,12 @@
 import decimal
 import ./cells { seam, top, with_copies, world_width }
 import ./geojson_input { WrittenPolygon }
-import ./grid { Polygon, degree }
+import ./grid { Polygon }
 import ./growing { Grower, on_map }
 import ./mending
 import ./model
 import ./shapes { Refused }
-import ./sketch { as_written, polygon }
+import ./sketch { as_written, polygon, world_box }
 import ./small_worlds
 
 // A place in a message. Its latitude is in millionths of the grid's unit, since it may be a cut's.
@@ -91,16 +91,8 @@ fn is_refused_from_zero(given: Polygon) -> Bool {
 }
 
 test "every quadrilateral from 0 to 360 that's refused has its reason from further west" {
-  around: Str? =
-    each(none, "-180 -90, 180 -90, 180 90, -180 90", "-180 20, 180 20, 180 90, -180 90")
-  all = small_worlds.quadrilaterals_with_a_bare_edge(each(-180, 180) * degree).map(ring => {
-    if around is some(outer) {
-      Polygon { ..polygon(outer), holes: [ring] }
-    } else {
-      Polygon { outer: ring }
-    }
-  })
-
+  slit_cap = "-180 20, 180 20, 180 90, -180 90"
+  all = small_worlds.bare_quadrilaterals(around: each(none, world_box, slit_cap))
   expect all.count(is_refused_from_zero) > 0
 }
 
@@ -110,9 +102,7 @@ test "a grown polygon from 0 to 360 that's refused has its reason from further w
 }
 
 test "two holes that cut out the south pole are reported there" {
-  mask = polygon(
-    "-180 -90, 180 -90, 180 90, -180 90; -180 -10, -60 -10, 60 -10; -180 -20, -60 -20, 60 -20"
-  )
+  mask = polygon("{world_box}; -180 -10, -60 -10, 60 -10; -180 -20, -60 -20, 60 -20")
   expect is_refused_from_zero(mask)
   expect refusal_of(model.moved(as_written(mask), seam))?.spots
     == [Spot { lon: 0, fine_lat: -top * 1_000_000 }]

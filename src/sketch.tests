@@ -9,6 +9,8 @@ import ./plane { Point, Segment }
 pub const slit_antarctica: Str =
   "-180 -70, -60 -65, 60 -75, 180 -70, 180 -90, 60 -90, -60 -90, -180 -90"
 
+// The whole world as GeoJSON writes it, with bare edges, and as `split` needs it, with directions.
+pub const world_box: Str = "-180 -90, 180 -90, 180 90, -180 90"
 pub const world_mask: Str = "-180 -90 east, 180 -90, 180 90 west, -180 90"
 
 pub fn at(lon: Int, lat: Int) -> Position { Position { lon: lon * degree, lat: lat * degree } }

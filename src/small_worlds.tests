@@ -33,16 +33,23 @@ test "every quadrilateral between the poles is judged as the model says" {
   check_all(all_rings(points, 4).map(outer => Polygon { outer, pole }))
 }
 
-pub fn quadrilaterals_with_a_bare_edge(lon: Int) -> List<List<Vertex>> {
+fn quadrilaterals_with_a_bare_edge(lon: Int) -> List<List<Vertex>> {
   lats = in_degrees([-90, 10, 30, 90])
   bare_edges = lattice([lon], lats).flat_map(from => lattice([-lon], lats).map(to => [from, to]))
   rests = all_rings(lattice(in_degrees([-180, -60, 60, 180]), lats), 2)
   bare_edges.flat_map(edge => rests.map(rest => rest + edge))
 }
 
+// Those quadrilaterals as holes in the ring `around`, or alone if that's none. The test is run with
+// the bare edge going each way.
+pub fn bare_quadrilaterals(around: Str?) -> List<Polygon> {
+  all = quadrilaterals_with_a_bare_edge(each(-180, 180) * degree)
+  outer = around else return all.map(ring => Polygon { outer: ring })
+  all.map(hole => Polygon { ..polygon(outer), holes: [hole] })
+}
+
 test "every quadrilateral with a bare edge is judged as the model says" {
-  check_all(quadrilaterals_with_a_bare_edge(each(-180, 180) * degree)
-    .map(outer => Polygon { outer }))
+  check_all(bare_quadrilaterals(around: none))
 }
 
 test "every four-sided hole with a bare edge is judged as the model says, in a mask or a cap" {
