@@ -201,11 +201,11 @@ fn is_about_speck(refusal: Refusal, polygon: WrittenPolygon) -> Bool {
 // The pieces of a polygon that was refused where it's written, unless it's refused for good.
 fn retried(polygon: WrittenPolygon, index: Int, refusal: Refusal) -> List<Piece> {
   first = with_blame(refusal, polygon)
-  west = further_west(polygon) else fail Refused.of_polygon(index, first, :geojson)
+  west = further_west(polygon) else fail Refused.of_polygon(index, first.message(:geojson))
   found = splitting.split(directed(west)) catch again {
     // The second try may not get as far as a speck, or may take one on its seam for a spike.
-    if is_about_speck(first, polygon) { fail Refused.of_polygon(index, first, :geojson) }
-    fail Refused.of_polygon(index, with_blame(again, west), :geojson_from_zero)
+    if is_about_speck(first, polygon) { fail Refused.of_polygon(index, first.message(:geojson)) }
+    fail Refused.of_polygon(index, with_blame(again, west).message(:geojson, moved_west: half_turn))
   }
 
   moving.by_half_turn(found.pieces)
@@ -236,7 +236,7 @@ pub fn mend(polygons: [WrittenPolygon]) -> Mended {
   // This comes first, because any other fault may only be the result of that wrapping.
   for index, polygon in polygons {
     refuse_overlong_rings(polygon) catch refusal {
-      fail Refused.of_polygon(index, refusal, :geojson)
+      fail Refused.of_polygon(index, refusal.message(:geojson))
     }
   }
 

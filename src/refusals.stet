@@ -1,7 +1,7 @@
 // The reasons why a polygon can't be split, or pieces can't be joined, in the user's words.
-import ./degrees { Place }
-import ./grid { Position, half_turn }
-import ./plane { Point }
+import ./degrees { Angle, Place }
+import ./grid { Longitude, Position, half_turn }
+import ./plane { Fraction, Point }
 import ./rings { AmbiguousEdge, Edge }
 import ./sweep { Tangle }
 
@@ -38,53 +38,60 @@ pub type Refusal =
   | only_holes
 
 // What the user wrote. A message uses its units, and offers only what it can express.
-pub type Format =
-  | shapes
-  | geojson
-  | geojson_from_zero  // It was refused half a turn further west, so places are moved back.
+pub type Format = shapes | geojson
 
-fn Format.point(self, point: Point) -> Text {
+fn Format.position(self, lon: Angle, lat: Fraction) -> Text {
   match self {
-    :shapes => point.text()
-    :geojson => degrees.position_text(point.lon, point.lat)
-    :geojson_from_zero => degrees.position_text(degrees.wrap(point.lon + half_turn), point.lat)
+    :shapes => Point { lon, lat }.text()
+    :geojson => degrees.position_text(lon, lat)
   }
 }
 
-fn Format.edge(self, from: Point, to: Point) -> Text {
-  // This is a 360° edge, or most of one. Wrapped, it would seem to go the short way.
-  if self is :geojson_from_zero and (to.lon - from.lon).abs() > half_turn {
-    ends = [from, to].map(end => degrees.position_text(end.lon + half_turn, end.lat))
-    return "the edge {ends[0]} to {ends[1]}"
+// Names places as the user knows them. If a polygon was moved west before it was refused, its
+// places are moved back.
+data Wording { format: Format, moved_west: Longitude = 0 }
+
+fn Wording.point(self, point: Point) -> Text {
+  @format.position(degrees.wrap(point.lon + @moved_west), point.lat)
+}
+
+fn Wording.unwrapped(self, lon: Angle, lat: Fraction) -> Text {
+  @format.position(lon + @moved_west, lat)
+}
+
+fn Wording.edge(self, from: Point, to: Point) -> Text {
+  // Wrapped, the ends of such a long edge would make it seem to go the short way.
+  if (to.lon - from.lon).abs() > half_turn {
+    return "the edge {@unwrapped(from.lon, from.lat)} to {@unwrapped(to.lon, to.lat)}"
   }
 
   "the edge {@point(from)} to {@point(to)}"
 }
 
 // What to call the meridian that was the seam when the polygon was refused.
-fn Format.seam(self) -> Str {
-  if self is :geojson_from_zero { "longitude 0" } else { "the seam" }
+fn Wording.seam(self) -> Text {
+  if @moved_west == 0 { return "the seam" }
+  "longitude {degrees.whole_text(degrees.wrap(half_turn + @moved_west))}"
 }
 
-fn describe(tangle: Tangle, format: Format) -> Text {
+fn describe(tangle: Tangle, wording: Wording) -> Text {
   match tangle {
-    :crossing(a, b) => "{format.edge(a.from, a.to)} crosses {format.edge(b.from, b.to)}"
-    :crossing_on_seam(point) => "two edges go through {format.point(point)}"
-    :overlap(point) => "two edges run along each other from {format.point(point)}"
-    :inside_out(point) => "there's no clear inside near {format.point(point)}"
+    :crossing(a, b) => "{wording.edge(a.from, a.to)} crosses {wording.edge(b.from, b.to)}"
+    :crossing_on_seam(point) => "two edges go through {wording.point(point)}"
+    :overlap(point) => "two edges run along each other from {wording.point(point)}"
+    :inside_out(point) => "there's no clear inside near {wording.point(point)}"
   }
 }
 
-fn Refusal.fault(self, format: Format) -> Text {
+fn Refusal.fault(self, wording: Wording) -> Text {
   match self {
-    :half_world(ring, edge) =>
-      "{format.edge(Point.at(edge.from), Point.at(edge.to))} of {ring} spans exactly half the world"
+    :half_world(ring, edge) => "{wording.edge(Point.at(edge.from), Point.at(edge.to))} of {ring} spans exactly half the world"
     :too_many_turns(ring, turns) =>
       "{ring} goes round the world {turns} times, so it crosses itself"
     :spike_on_seam(ring, tip) =>
-      "{ring} doubles back along {format.seam()} at {format.point(Point.at(tip))}"
+      "{ring} doubles back along {wording.seam()} at {wording.point(Point.at(tip))}"
     :bare_edge(ring, edge) =>
-      "{format.edge(Point.at(edge.from), Point.at(edge.to))} of {ring} can be read two ways"
+      "{wording.edge(Point.at(edge.from), Point.at(edge.to))} of {ring} can be read two ways"
     :full_turn_edge(ring, from, to) => "the edge {from} to {to} of {ring} can be read two ways"
     :overlong_edge(ring, from, to) => "the edge {from} to {to} of {ring} spans more than 360°"
     :even_halves(ring) => "{ring} divides the world into equal halves"
@@ -94,10 +101,10 @@ fn Refusal.fault(self, format: Format) -> Text {
     :no_area(ring) => "{ring} has no area, so it's flat or crosses itself"
     :no_area_once_rounded(ring) =>
       "{ring} has no area, and rounding to millionths of a degree may be why"
-    :tangled_ring(ring, tangle) => "{ring} crosses or overlaps itself: {describe(tangle, format)}"
+    :tangled_ring(ring, tangle) => "{ring} crosses or overlaps itself: {describe(tangle, wording)}"
     :misplaced_hole(tangle) =>
       "each hole has to lie inside the outer ring and outside the other holes, "
-        + "but {describe(tangle, format)}"
+        + "but {describe(tangle, wording)}"
     :only_holes => "the holes leave no area"
   }
 }
@@ -121,7 +128,7 @@ fn Refusal.remedy_in_shapes(self) -> Text? {
   }
 }
 
-fn Refusal.remedy_in_geojson(self, format: Format) -> Text? {
+fn Refusal.remedy_in_geojson(self, wording: Wording) -> Text? {
   match self {
     :half_world(_, _) => "add a vertex along it, to show which way it goes"
     :spike_on_seam(_, _) => "if the edge from there is meant to go right round the world, "
@@ -129,7 +136,7 @@ fn Refusal.remedy_in_geojson(self, format: Format) -> Text? {
     :bare_edge(_, _) | :full_turn_edge(_, _, _) =>
       "if it goes right across the map, add a vertex every 120° along it, "
         + "and if it has no width, give both its ends the same longitude"
-    :even_halves(_) => "to say which it encloses, add vertices that take it along {format.seam()} "
+    :even_halves(_) => "to say which it encloses, add vertices that take it along {wording.seam()} "
       + "to latitude 90 or -90, and back"
     :no_area(_) => "if an edge is meant to go the long way, or right round the world, "
       + "add a vertex every 120° along it"
@@ -137,13 +144,14 @@ fn Refusal.remedy_in_geojson(self, format: Format) -> Text? {
   }
 }
 
-pub fn Refusal.message(self, format: Format) -> Text {
+pub fn Refusal.message(self, format: Format, moved_west: Longitude = 0) -> Text {
+  wording = Wording { format, moved_west }
   remedy = match format {
     :shapes => @remedy_in_shapes()
-    :geojson | :geojson_from_zero => @remedy_in_geojson(format)
+    :geojson => @remedy_in_geojson(wording)
   }
 
-  if remedy is some(offered) { "{@fault(format)}; {offered}" } else { @fault(format) }
+  if remedy is some(offered) { "{@fault(wording)}; {offered}" } else { @fault(wording) }
 }
 
 pub type JoinRefusal = bad_piece(number: Int, Refusal) | overlapping(Tangle) | unmatched_cut(Point)
@@ -153,7 +161,8 @@ pub JoinRefusal is Shown {
     match self {
       :bad_piece(number, :no_area(ring)) => "piece {number}: {ring} has no area"
       :bad_piece(number, refusal) => "piece {number}: {refusal.message(:shapes)}"
-      :overlapping(tangle) => "pieces may only share edges at the seam, and may not overlap, but {describe(tangle, :shapes)}"
+      :overlapping(tangle) => "pieces may only share edges at the seam, and may not overlap, but "
+        + describe(tangle, Wording { format: :shapes })
       :unmatched_cut(point) =>
         "the cut at {point} doesn't continue in a straight edge across the seam"
     }

@@ -1,8 +1,8 @@
 import ./sketch { polygon }
 import ./splitting { split }
 
-fn geojson_message(text: Str, format: Format = :geojson) -> Text {
-  _ = split(polygon(text)) catch refusal { return refusal.message(format) }
+fn geojson_message(text: Str, moved_west: Longitude = 0) -> Text {
+  _ = split(polygon(text)) catch refusal { return refusal.message(:geojson, moved_west) }
   panic("this wasn't refused: {text}")
 }
 
@@ -60,6 +60,6 @@ test "a message from further west has its places moved back, and only a 360° ed
     ("{band}; 20 15, 30 15, 20 40; -80 20, -90 15, -85 15", "the edge [360,20] to [100,20]"),
   ]
   for (text, part) in cases {
-    expect geojson_message(text, :geojson_from_zero).contains(part)
+    expect geojson_message(text, moved_west: half_turn).contains(part)
   }
 }

@@ -4,7 +4,6 @@ import ./bounds { Bounds }
 import ./grid { Polygon }
 import ./joining
 import ./pieces { Piece }
-import ./refusals { Format, Refusal }
 import ./regions
 import ./splitting { Split }
 
@@ -18,8 +17,8 @@ pub data PiecedShape { name: Text?, pieces: List<NumberedPiece>, area: Text? }
 // Says which polygon is at fault, and why.
 pub data Refused { message: Text }
 
-pub fn Refused.of_polygon(index: Int, refusal: Refusal, format: Format) -> Refused {
-  Refused { message: "polygon {index + 1}: {refusal.message(format)}" }
+pub fn Refused.of_polygon(index: Int, reason: Str) -> Refused {
+  Refused { message: "polygon {index + 1}: {reason}" }
 }
 
 spec fn holds_all(box: Bounds, polygons: [Split]) -> Bool {
@@ -28,7 +27,7 @@ spec fn holds_all(box: Bounds, polygons: [Split]) -> Bool {
   }
 }
 
-pub fn Shape.split(self, format: Format = :shapes) -> SplitShape {
+pub fn Shape.split(self) -> SplitShape {
   claim if any polygon in @polygons { regions.has_ambiguous_edge(polygon) } { fails }
 
   // No polygon is left out, and the box is the tightest one around them all.
@@ -47,7 +46,7 @@ pub fn Shape.split(self, format: Format = :shapes) -> SplitShape {
   var polygons = List<Split>()
   for index, polygon in @polygons {
     polygons.push(splitting.split(polygon) catch refusal {
-      fail Refused.of_polygon(index, refusal, format)
+      fail Refused.of_polygon(index, refusal.message(:shapes))
     })
   }
 
