@@ -57,7 +57,7 @@ pub fn wrap(angle: Angle) -> Longitude {
   if angle.abs() <= half_turn { angle } else { angle - angle.sign() * full_turn }
 }
 
-// A position of GeoJSON's, which is rounded but not yet wrapped.
+// A position as it's written. GeoJSON's is rounded, but isn't yet wrapped.
 pub data Place { lon: Angle, lat: Latitude, was_moved_by_rounding: Bool = false }
 
 pub fn Place.wrapped(self) -> Position { Position { lon: wrap(@lon), lat: @lat } }
@@ -75,7 +75,3 @@ fn text(angle: Fraction) -> Text {
 pub fn whole_text(angle: Int) -> Text { text(Fraction.whole(angle)) }
 
 pub fn position_text(lon: Angle, lat: Fraction) -> Text { "[{whole_text(lon)},{text(lat)}]" }
-
-pub Place is Shown {
-  fn text(self) -> Text { position_text(@lon, Fraction.whole(@lat)) }
-}

@@ -6,6 +6,7 @@ import ./bounds { Bounds, Patch }
 import ./degrees { Angle, Place, Rounded }
 import ./grid { half_turn, quarter_turn }
 import ./shapes { Refused }
+import ./written_rings { WrittenPolygon }
 
 pub table Kind        | word: Str {
   feature_collection  | "FeatureCollection"
@@ -134,8 +135,6 @@ fn latitude(written: Str) -> Rounded? {
 fn refused_at(position: Node, reason: Str) -> Refused {
   Refused { message: "{reason}, at {position.json()}" }
 }
-
-pub data WrittenPolygon { outer: List<Place>, holes: List<List<Place>> = [] }
 
 fn polygon(node: Node) -> WrittenPolygon {
   var rings = node.items().map(ring => ring.items().map(place))

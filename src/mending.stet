@@ -1,7 +1,6 @@
 // Splits GeoJSON's polygons, which have no directions to say what their 360° edges mean.
 import ./bounds { Bounds }
 import ./degrees { Place }
-import ./geojson_input { WrittenPolygon }
 import ./grid { Direction, Pole, Polygon, Vertex, full_turn, half_turn }
 import ./moving
 import ./pieces { Piece }
@@ -10,6 +9,7 @@ import ./regions
 import ./rings { Ring }
 import ./shapes { Refused }
 import ./splitting
+import ./written_rings { WrittenEdge, WrittenPolygon }
 
 spec fn may_go_across(ring: Ring) -> Bool {
   (any edge in ring.edges { edge.is_bare() })
@@ -32,7 +32,7 @@ fn goes_across(ring: Ring, name: RingName) -> Bool {
   })
 
   if off_poles is some(edge) and splitting.is_valid_alone(ring) {
-    fail Refusal.bare_edge(name, edge)
+    fail Refusal.two_readings(name, WrittenEdge.of(edge))
   }
 
   true
@@ -117,7 +117,10 @@ fn refuse_full_turn(places: [Place], name: RingName) {
     to = places[(i + 1) % places.size]
     if (to.lon - from.lon).abs() != full_turn or from.lon.abs() == half_turn { continue }
     if lies_along_a_pole(from, to) { continue }
-    if encloses_ground_as_written(places) { fail Refusal.full_turn_edge(name, from, to) }
+    if encloses_ground_as_written(places) {
+      fail Refusal.two_readings(name, WrittenEdge { from, to })
+    }
+
     return
   }
 }
@@ -154,7 +157,9 @@ fn refuse_overlong_edge(places: [Place], name: RingName) {
 
   for i, from in places {
     to = places[(i + 1) % places.size]
-    if (to.lon - from.lon).abs() > full_turn { fail Refusal.overlong_edge(name, from, to) }
+    if (to.lon - from.lon).abs() > full_turn {
+      fail Refusal.overlong_edge(name, WrittenEdge { from, to })
+    }
   }
 }
 

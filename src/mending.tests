@@ -11,6 +11,19 @@ fn pieces_of(text: Str) -> List<Piece> { mended(written(text)) }
 
 fn area_of(text: Str) -> i128? { pieces.doubled_area(pieces_of(text)) }
 
+fn refusal_of(text: Str) -> Refusal? {
+  _ = directed(written(text)) catch refusal { return refusal }
+  none
+}
+
+// A ring has to be refused for this edge, both alone and as a hole.
+fn expect_two_readings(ring: Str, edge: Str) {
+  [from, to] = written(edge).outer else panic("an edge has two ends")
+  for (text, name) in [("{ring}", RingName.outer), ("{world_box}; {ring}", RingName.hole(1))] {
+    expect refusal_of(text) == Refusal.two_readings(name, WrittenEdge { from, to })
+  }
+}
+
 test "longitudes past the seam wrap" {
   expect directed(written("190 90, -360 0; 180 1; 350 1")) == polygon("-170 90, 0 0; 180 1; -10 1")
 }
@@ -36,9 +49,7 @@ test "each ring's bare edges are read by themselves" {
 }
 
 test "a ring with two readings is refused, unless its bare edges lie along poles" {
-  band = "-180 20, 180 20, 180 10, 60 5, -60 5"
-  expect directed(written(band)) fails :bare_edge(:outer, _)
-  expect directed(written("{world_box}; {band}")) fails :bare_edge(:hole(1), _)
+  expect_two_readings("-180 20, 180 20, 180 10, 60 5, -60 5", edge: "-180 20, 180 20")
 
   // With no width, this would enclose its smaller side, which is the south.
   north = "-180 -60, -60 -90, 60 -60, 180 -60, 180 90, -180 90"
@@ -46,16 +57,15 @@ test "a ring with two readings is refused, unless its bare edges lie along poles
 }
 
 test "a ring is refused if a 360° edge that isn't bare could go right across" {
-  band: Str = each(
-    "0 20, 360 20, 360 10, 240 5, 120 5, 0 20",
-    "360 20, 360 10, 240 5, 120 5, 0 20",  // Its closing edge isn't written.
-    "190 20, -170 25, -50 5, 70 5",
-    "0 10, 360 10, 240 -5, 120 -5",    // With no width, it isn't valid.
-    "0 90, 360 90, 360 60",            // The edge along the pole goes across too.
-    "-180 0, 180 10, 190 15, -170 5",  // So does the bare one.
-  )
-  expect directed(written(band)) fails :full_turn_edge(:outer, _, _)
-  expect directed(written("{world_box}; {band}")) fails :full_turn_edge(:hole(1), _, _)
+  cases: List<(Str, Str)> = [
+    ("0 20, 360 20, 360 10, 240 5, 120 5, 0 20", "0 20, 360 20"),
+    ("360 20, 360 10, 240 5, 120 5, 0 20", "0 20, 360 20"),  // Its closing edge isn't written.
+    ("190 20, -170 25, -50 5, 70 5", "190 20, -170 25"),
+    ("0 10, 360 10, 240 -5, 120 -5", "0 10, 360 10"),  // With no width, it isn't valid.
+    ("0 90, 360 90, 360 60", "360 60, 0 90"),  // The edge along the pole goes across too.
+    ("-180 0, 180 10, 190 15, -170 5", "190 15, -170 5"),  // So does the bare one.
+  ]
+  for (ring, edge) in cases { expect_two_readings(ring, edge) }
 }
 
 test "360° edges that all lie along poles go right across at any longitudes, and in holes" {

@@ -1,10 +1,10 @@
 // A slow, plain reading of the spec, which calls none of the program's geometry.
 import ./cells { Cell, Line, Pass, Ratio, Strip, seam, top, with_copies, world_width }
 import ./degrees { Place }
-import ./geojson_input { WrittenPolygon }
 import ./grid { Pole, Polygon, Position, Vertex }
 import ./pieces { Piece }
 import ./plane { Point }
+import ./written_rings { WrittenPolygon }
 
 fn is_copy(first: Vertex, last: Vertex) -> Bool {
   // Without a direction, the seam's other name is the start of a bare edge.

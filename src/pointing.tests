@@ -1,7 +1,6 @@
 // Checks the reasons that polygons from 0 to 360 are given, and the places that those point to.
 import decimal
 import ./cells { seam, top, with_copies, world_width }
-import ./geojson_input { WrittenPolygon }
 import ./grid { Polygon }
 import ./growing { Grower, on_map }
 import ./mending
@@ -9,6 +8,7 @@ import ./model
 import ./shapes { Refused }
 import ./sketch { as_written, polygon, world_box }
 import ./small_worlds
+import ./written_rings { WrittenPolygon }
 
 // A place in a message. Its latitude is in millionths of the grid's unit, since it may be a cut's.
 data Spot { lon: Int, fine_lat: Int }

@@ -1,9 +1,10 @@
 // The reasons why a polygon can't be split, or pieces can't be joined, in the user's words.
-import ./degrees { Angle, Place }
+import ./degrees { Angle }
 import ./grid { Longitude, Position, half_turn }
 import ./plane { Fraction, Point }
-import ./rings { AmbiguousEdge, Edge }
+import ./rings { AmbiguousEdge }
 import ./sweep { Tangle }
+import ./written_rings { WrittenEdge }
 
 pub type RingName = outer | hole(number: Int)
 
@@ -25,9 +26,8 @@ pub type Refusal =
   | half_world(RingName, AmbiguousEdge)
   | too_many_turns(RingName, Int)
   | spike_on_seam(RingName, Position)
-  | bare_edge(RingName, Edge)
-  | full_turn_edge(RingName, from: Place, to: Place)  // Only GeoJSON can have one that isn't bare.
-  | overlong_edge(RingName, from: Place, to: Place)   // Only GeoJSON can have one.
+  | two_readings(RingName, WrittenEdge)   // This 360° edge may have no width, or go right across.
+  | overlong_edge(RingName, WrittenEdge)  // Only GeoJSON can have one.
   | even_halves(RingName)
   | pole_not_circled
   | only_hole_circles(RingName)
@@ -68,6 +68,11 @@ fn Wording.edge(self, from: Point, to: Point) -> Text {
   "the edge {@point(from)} to {@point(to)}"
 }
 
+fn Wording.long_edge(self, edge: WrittenEdge) -> Text {
+  ends = [edge.from, edge.to].map(end => @unwrapped(end.lon, Fraction.whole(end.lat)))
+  "the edge {ends[0]} to {ends[1]}"
+}
+
 // What to call the meridian that was the seam when the polygon was refused.
 fn Wording.seam(self) -> Text {
   if @moved_west == 0 { return "the seam" }
@@ -90,10 +95,8 @@ fn Refusal.fault(self, wording: Wording) -> Text {
       "{ring} goes round the world {turns} times, so it crosses itself"
     :spike_on_seam(ring, tip) =>
       "{ring} doubles back along {wording.seam()} at {wording.point(Point.at(tip))}"
-    :bare_edge(ring, edge) =>
-      "{wording.edge(Point.at(edge.from), Point.at(edge.to))} of {ring} can be read two ways"
-    :full_turn_edge(ring, from, to) => "the edge {from} to {to} of {ring} can be read two ways"
-    :overlong_edge(ring, from, to) => "the edge {from} to {to} of {ring} spans more than 360°"
+    :two_readings(ring, edge) => "{wording.long_edge(edge)} of {ring} can be read two ways"
+    :overlong_edge(ring, edge) => "{wording.long_edge(edge)} of {ring} spans more than 360°"
     :even_halves(ring) => "{ring} divides the world into equal halves"
     :pole_not_circled => "a pole is given, but the outer ring doesn't go round the world, "
       + "or run all along that pole"
@@ -114,7 +117,7 @@ fn Refusal.remedy_in_shapes(self) -> Text? {
     :half_world(_, edge) => "give its direction, as in [{edge.from.lon},{edge.from.lat},\"east\"]"
     :spike_on_seam(_, _) =>
       "if the edge from there is meant to go right round the world, it needs a direction"
-    :bare_edge(_, edge) => {
+    :two_readings(_, edge) => {
       way = if edge.from.lon < edge.to.lon { "east" } else { "west" }
       "if it goes right across the map, give its direction, "
         + "as in [{edge.from.lon},{edge.from.lat},\"{way}\"], "
@@ -133,9 +136,8 @@ fn Refusal.remedy_in_geojson(self, wording: Wording) -> Text? {
     :half_world(_, _) => "add a vertex along it, to show which way it goes"
     :spike_on_seam(_, _) => "if the edge from there is meant to go right round the world, "
       + "add a vertex every 120° along it"
-    :bare_edge(_, _) | :full_turn_edge(_, _, _) =>
-      "if it goes right across the map, add a vertex every 120° along it, "
-        + "and if it has no width, give both its ends the same longitude"
+    :two_readings(_, _) => "if it goes right across the map, add a vertex every 120° along it, "
+      + "and if it has no width, give both its ends the same longitude"
     :even_halves(_) => "to say which it encloses, add vertices that take it along {wording.seam()} "
       + "to latitude 90 or -90, and back"
     :no_area(_) => "if an edge is meant to go the long way, or right round the world, "

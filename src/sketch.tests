@@ -1,9 +1,9 @@
 // Short ways for tests to write shapes, in whole degrees.
 import ./degrees { Place }
-import ./geojson_input { WrittenPolygon }
 import ./grid { Direction, Polygon, Position, Vertex, degree }
 import ./pieces { Piece }
 import ./plane { Point, Segment }
+import ./written_rings { WrittenPolygon }
 
 // Its ring comes all the way back along the pole, so it doesn't go round the world.
 pub const slit_antarctica: Str =

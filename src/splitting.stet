@@ -8,6 +8,7 @@ import ./regions { Cap, Region }
 import ./rings { Ring }
 import ./seam
 import ./sweep
+import ./written_rings { WrittenEdge }
 
 pub data Split { region: Region, pieces: List<Piece> }
 
@@ -65,7 +66,7 @@ fn refuse_second_reading(ring: Ring, name: RingName, inside: Pole?) {
   }) else return
 
   if encloses_ground_without_circling(ring.with_bare_edges_across()) {
-    fail Refusal.bare_edge(name, bare)
+    fail Refusal.two_readings(name, WrittenEdge.of(bare))
   }
 }
 
@@ -111,7 +112,7 @@ pub fn split(polygon: Polygon) -> Split {
   claim (fails Refusal.half_world(_, _)) == regions.has_ambiguous_edge(polygon)
   claim if succeeds { result.region == Region(polygon) }
   claim if succeeds and polygon.pole is none { not is_in_doubt(result.region) }
-  claim if fails Refusal.bare_edge(_, _) { polygon.pole is none }
+  claim if fails Refusal.two_readings(_, _) { polygon.pole is none }
 
   // This holds because it's checked on every call.
   claim if succeeds {

@@ -159,7 +159,7 @@ test "a band whose straight side has no direction isn't taken for a cap" {
 const tapered_band: Str = "-180 20, 180 20, 180 10, 60 5, -60 5"
 
 test "a band that tapers isn't taken for a cap" {
-  expect pieces_of(tapered_band) fails :bare_edge(:outer, _)
+  expect pieces_of(tapered_band) fails :two_readings(:outer, _)
 }
 
 test "a direction makes it a band, and a pole makes it a cap" {
@@ -183,7 +183,7 @@ test "a bare edge is blamed before whatever is wrong with the cap that it would 
     "-180 -90 east, 180 -90, 180 90, -180 90",       // It would have no area.
     "-180 5, 180 5, 60 20, -60 20; 0 9, 5 15, 9 9",  // The hole would be outside it.
   )
-  expect pieces_of(text) fails :bare_edge(:outer, _)
+  expect pieces_of(text) fails :two_readings(:outer, _)
 }
 
 test "a pole may be named just if the ring holds it, and changes nothing" {
@@ -218,7 +218,7 @@ test "holes that go round still have to lie inside the outer ring, and outside e
 test "a hole that tapers isn't taken for a cap, whatever the outer ring" {
   outer: Str = each(world_mask, "0 -30 east", "-180 -30 east, 180 -30, 180 30 west, -180 30")
   hole: Str = each(tapered_band, "-180 10, 180 10, 60 -5, -60 -5")  // This is half the world.
-  expect pieces_of("{outer}; 0 -20, 9 -20, 0 -15; {hole}") fails :bare_edge(:hole(2), _)
+  expect pieces_of("{outer}; 0 -20, 9 -20, 0 -15; {hole}") fails :two_readings(:hole(2), _)
 }
 
 test "a direction makes that hole a band, and a pole makes it a cap" {
@@ -236,7 +236,7 @@ test "a hole's bare edge isn't blamed if it lies along the hole's own pole" {
 
 test "a mask with one bare edge isn't taken for a cap, if a hole goes round" {
   mask = "-180 -90 east, 180 -90, 180 90, -180 90"
-  expect pieces_of("{mask}; 180 -70 east") fails :bare_edge(:outer, _)
+  expect pieces_of("{mask}; 180 -70 east") fails :two_readings(:outer, _)
   expect around(:north, "{mask}; 180 -70 east") == [piece("-180 -90, 180 -90, 180 -70, -180 -70")]
 }
 
