@@ -12,3 +12,9 @@ pub fn WrittenEdge.of(edge: Edge) -> WrittenEdge {
     to: Place { lon: edge.to.lon, lat: edge.to.lat },
   }
 }
+
+pub spec fn next(places: [Place], i: Int) -> Place {
+  require 0 <= i < places.size
+
+  if i + 1 < places.size { places[i + 1] } else { places[0] }
+}
