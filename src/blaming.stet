@@ -1,8 +1,7 @@
 // Says when rounding may be why a ring of GeoJSON's has no area.
 import ./degrees { Place }
-import ./full_turns { with_full_turns_across }
 import ./refusals { Refusal, RingName }
-import ./written_rings { WrittenPolygon }
+import ./written_rings { WrittenPolygon, full_turns_in }
 
 fn ring_called(name: RingName, polygon: WrittenPolygon) -> [Place] {
   if name is :hole(number) { polygon.holes[number - 1] } else { polygon.outer }
@@ -19,5 +18,5 @@ pub fn with_blame(refusal: Refusal, polygon: WrittenPolygon) -> Refusal {
 // edge may only lack area because that edge was given no width.
 pub fn is_about_speck(refusal: Refusal, polygon: WrittenPolygon) -> Bool {
   :no_area_once_rounded(name) = refusal else return false
-  with_full_turns_across(ring_called(name, polygon)).all(vertex => vertex.direction is none)
+  full_turns_in(ring_called(name, polygon)).is_empty()
 }

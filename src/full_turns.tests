@@ -1,8 +1,9 @@
 import ./grid { degree }
 import ./mending { area_of, mended, pieces_of }
 import ./model
-import ./sketch { doubled, piece, polygon, world_box, written }
 import ./pieces
+import ./sketch { doubled, piece, polygon, world_box, written }
+import ./written_rings { WrittenEdge }
 
 fn refusal_of(text: Str) -> Refusal? {
   _ = directed(written(text)) catch refusal { return refusal }
@@ -59,6 +60,13 @@ test "a ring is refused if a 360° edge that isn't bare could go right across" {
     ("-180 0, 180 10, 190 15, -170 5", "190 15, -170 5"),  // So does the bare one.
   ]
   for (ring, edge) in cases { expect_two_readings(ring, edge) }
+}
+
+test "a ring whose bare edge and another 360° edge are both in doubt is refused for the bare one" {
+  expect_two_readings(
+    "-270 -20, 90 20, -60 40, 190 0, -170 -20, -180 -40, 180 -20, -170 -10",
+    edge: "-180 -40, 180 -20",
+  )
 }
 
 test "360° edges that all lie along poles go right across at any longitudes, and in holes" {

@@ -2,7 +2,7 @@
 import ./degrees { Place }
 import ./grid { full_turn }
 import ./refusals { Refusal, RingName }
-import ./written_rings { WrittenEdge, WrittenPolygon, next }
+import ./written_rings { WrittenPolygon, edge_at, next }
 
 spec fn has_overlong_edge(ring: [Place]) -> Bool {
   any i, from in ring { (next(ring, i).lon - from.lon).abs() > 360_000_000 }
@@ -15,11 +15,9 @@ pub spec fn has_overlong_ring(polygon: WrittenPolygon) -> Bool {
 fn refuse_in_ring(places: [Place], name: RingName) {
   claim fails == has_overlong_edge(places)
 
-  for i, from in places {
-    to = places[(i + 1) % places.size]
-    if (to.lon - from.lon).abs() > full_turn {
-      fail Refusal.overlong_edge(name, WrittenEdge { from, to })
-    }
+  for i in 0..places.size {
+    edge = edge_at(places, i)
+    if edge.span().abs() > full_turn { fail Refusal.overlong_edge(name, edge) }
   }
 }
 
