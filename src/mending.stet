@@ -4,16 +4,35 @@ import ./full_turns
 import ./grid { Polygon }
 import ./overlong_edges { has_overlong_ring }
 import ./pieces { Piece }
-import ./second_try { retried }
+import ./second_try
 import ./shapes { Refused }
 import ./splitting
 import ./written_rings { WrittenPolygon }
 
-// A polygon once its edges have been read.
-type Reading = to_split(Polygon) | already_split(List<Piece>)
+// A polygon whose edges can't be read where it's written gets its second try at once, since only
+// that can tell whether the fault stands. So it may be split a round ahead of the others.
+type Progress = directed(Polygon) | split_further_west(List<Piece>)
+
+fn read_edges(polygon: WrittenPolygon, index: Int) -> Progress {
+  Progress.directed(full_turns.directed(polygon)) catch refusal {
+    Progress.split_further_west(second_try.pieces_of(polygon, index, refusal))
+  }
+}
+
+fn finish(take progress: Progress, polygon: WrittenPolygon, index: Int) -> List<Piece> {
+  match take progress {
+    :split_further_west(found) => found
+    :directed(given) => (splitting.split(given).pieces) catch refusal {
+      second_try.pieces_of(polygon, index, refusal)
+    }
+  }
+}
 
 pub data Mended { pieces: List<Piece>, bounds: Bounds }
 
+// Only one fault is reported, and the three rounds decide which. Each covers every polygon, so an
+// edge that's too long comes first, then one that can't be read, and only then a fault in the
+// ground, such as a crossing. Merging the loops would change the messages.
 pub fn mend(polygons: [WrittenPolygon]) -> Mended {
   require not polygons.is_empty()
 
@@ -38,22 +57,11 @@ pub fn mend(polygons: [WrittenPolygon]) -> Mended {
     }
   }
 
-  var readings = List<Reading>()
-  for index, polygon in polygons {
-    readings.push(Reading.to_split(full_turns.directed(polygon)) catch refusal {
-      Reading.already_split(retried(polygon, index, refusal))
-    })
-  }
+  var started = List<Progress>()
+  for index, polygon in polygons { started.push(read_edges(polygon, index)) }
 
   var all = List<Piece>()
-  for index, reading in take readings {
-    all.append(match take reading {
-      :already_split(found) => found
-      :to_split(polygon) => (splitting.split(polygon).pieces) catch refusal {
-        retried(polygons[index], index, refusal)
-      }
-    })
-  }
+  for index, progress in take started { all.append(finish(progress, polygons[index], index)) }
 
   bounds = Bounds.around(all)
   Mended { pieces: all, bounds }

@@ -26,7 +26,8 @@ fn moved_west(ring: [Place]) -> List<Place> {
 }
 
 // The pieces of a polygon that was refused where it's written, unless it's refused for good.
-pub fn retried(polygon: WrittenPolygon, index: Int, refusal: Refusal) -> List<Piece> {
+// `index` is its place in the geometry, for the message.
+pub fn pieces_of(polygon: WrittenPolygon, index: Int, refusal: Refusal) -> List<Piece> {
   first = with_blame(refusal, polygon)
   west = further_west(polygon) else fail Refused.of_polygon(index, first.message(:geojson))
   found = splitting.split(full_turns.directed(west)) catch again {
