@@ -67,78 +67,6 @@ fn narrowest_arc(extents: [Extent]) -> Arc {
   if wrapped is some(arc) and arc.width() < flat.width() { arc } else { flat }
 }
 
-// A piece doesn't wrap, so if the arc does, the whole piece has to be in one of its two parts.
-pub spec fn Arc.holds(self, piece: Piece) -> Bool {
-  is_past_west = every point in piece.outer { @west <= point.lon }
-  is_short_of_east = every point in piece.outer { point.lon <= @east }
-  if @west <= @east { is_past_west and is_short_of_east } else { is_past_west or is_short_of_east }
-}
-
-spec fn is_between(south: Int, north: Int, lat: Fraction) -> Bool {
-  south * lat.denominator <= lat.numerator <= north * lat.denominator
-}
-
-pub spec fn Bounds.holds(self, piece: Piece) -> Bool {
-  @arc.holds(piece) and every point in piece.outer { is_between(@south, @north, point.lat) }
-}
-
-// It's no wider than the other box, and reaches no further south or north.
-pub spec fn Bounds.is_as_tight_as(self, other: Bounds) -> Bool {
-  @arc.width() <= other.arc.width() and other.south <= @south and @north <= other.north
-}
-
-fn extent_of(piece: Piece) -> Extent {
-  claim every arc: Arc { holds(arc, result) == arc.holds(piece) }
-
-  lons = piece.outer.map(point => point.lon)
-  (some(west), some(east)) = (lons.min(), lons.max()) else panic("a piece has vertices")
-  Extent { west, east }
-}
-
-// Rounding outward never widens the box: a fractional cut lies between two whole vertices, so it's
-// never the furthest north or south.
-fn rounded_outward(point: Point) -> (Latitude, Latitude) {
-  claim every south: Latitude {
-    every north: Latitude {
-      is_between(south, north, point.lat) == (south <= result.0 and result.1 <= north)
-    }
-  }
-
-  (above, below) = (point.lat.numerator, point.lat.denominator)
-  (above.floor_div(below), above.ceil_div(below))
-}
-
-fn latitudes_of(piece: Piece) -> (Latitude, Latitude) {
-  claim every south: Latitude {
-    every north: Latitude {
-      (every point in piece.outer { is_between(south, north, point.lat) })
-        == (south <= result.0 and result.1 <= north)
-    }
-  }
-
-  range_of(piece.outer.map(rounded_outward))
-}
-
-fn range_of(ranges: [(Latitude, Latitude)]) -> (Latitude, Latitude) {
-  claim every range in ranges { result.0 <= range.0 and range.1 <= result.1 }
-  claim any range in ranges { range.0 == result.0 }
-  claim any range in ranges { range.1 == result.1 }
-
-  least = ranges.min_by(range => range.0) else panic("there are vertices")
-  most = ranges.max_by(range => range.1) else panic("there are vertices")
-  (least.0, most.1)
-}
-
-pub fn Bounds.around(all: [Piece]) -> Bounds {
-  claim every piece in all { result.holds(piece) }
-  claim every other: Bounds {
-    if every piece in all { other.holds(piece) } { result.is_as_tight_as(other) }
-  }
-
-  (south, north) = range_of(all.map(latitudes_of))
-  Bounds { arc: narrowest_arc(all.map(extent_of)), south, north }
-}
-
 // A position that may lie between grid lines, with each coordinate rounded down and up.
 pub data Patch { lons: (Longitude, Longitude), lats: (Latitude, Latitude) } where lons.0 <= lons.1
 
@@ -154,7 +82,7 @@ spec fn Bounds.covers(self, polygon: [Patch]) -> Bool {
     and every patch in polygon { @south <= patch.lats.0 and patch.lats.1 <= @north }
 }
 
-fn extent_of_patches(polygon: [Patch]) -> Extent {
+fn extent_of(polygon: [Patch]) -> Extent {
   claim every arc: Arc { holds(arc, result) == arc.covers(polygon) }
 
   west = polygon.map(patch => patch.lons.0).min() else panic("the polygon has positions")
@@ -162,7 +90,7 @@ fn extent_of_patches(polygon: [Patch]) -> Extent {
   Extent { west, east }
 }
 
-fn latitudes_of_patches(polygon: [Patch]) -> (Latitude, Latitude) {
+fn latitudes_of(polygon: [Patch]) -> (Latitude, Latitude) {
   claim every south: Latitude {
     every north: Latitude {
       (every patch in polygon { south <= patch.lats.0 and patch.lats.1 <= north })
@@ -173,6 +101,21 @@ fn latitudes_of_patches(polygon: [Patch]) -> (Latitude, Latitude) {
   range_of(polygon.map(patch => patch.lats))
 }
 
+fn range_of(ranges: [(Latitude, Latitude)]) -> (Latitude, Latitude) {
+  claim every range in ranges { result.0 <= range.0 and range.1 <= result.1 }
+  claim any range in ranges { range.0 == result.0 }
+  claim any range in ranges { range.1 == result.1 }
+
+  least = ranges.min_by(range => range.0) else panic("there are vertices")
+  most = ranges.max_by(range => range.1) else panic("there are vertices")
+  (least.0, most.1)
+}
+
+// It's no wider than the other box, and reaches no further south or north.
+pub spec fn Bounds.is_as_tight_as(self, other: Bounds) -> Bool {
+  @arc.width() <= other.arc.width() and other.south <= @south and @north <= other.north
+}
+
 // Each polygon is given as the positions of all its rings, which may be flat or tangled.
 pub fn Bounds.covering(polygons: [List<Patch>]) -> Bounds {
   require not polygons.is_empty(), polygons.all(polygon => not polygon.is_empty())
@@ -181,6 +124,50 @@ pub fn Bounds.covering(polygons: [List<Patch>]) -> Bounds {
     if every polygon in polygons { other.covers(polygon) } { result.is_as_tight_as(other) }
   }
 
-  (south, north) = range_of(polygons.map(polygon => latitudes_of_patches(polygon)))
-  Bounds { arc: narrowest_arc(polygons.map(polygon => extent_of_patches(polygon))), south, north }
+  (south, north) = range_of(polygons.map(polygon => latitudes_of(polygon)))
+  Bounds { arc: narrowest_arc(polygons.map(polygon => extent_of(polygon))), south, north }
+}
+
+// A piece doesn't wrap, so if the arc does, the whole piece has to be in one of its two parts.
+pub spec fn Arc.holds(self, piece: Piece) -> Bool {
+  is_past_west = every point in piece.outer { @west <= point.lon }
+  is_short_of_east = every point in piece.outer { point.lon <= @east }
+  if @west <= @east { is_past_west and is_short_of_east } else { is_past_west or is_short_of_east }
+}
+
+spec fn is_between(south: Int, north: Int, lat: Fraction) -> Bool {
+  south * lat.denominator <= lat.numerator <= north * lat.denominator
+}
+
+pub spec fn Bounds.holds(self, piece: Piece) -> Bool {
+  @arc.holds(piece) and every point in piece.outer { is_between(@south, @north, point.lat) }
+}
+
+// Rounding outward never widens the box: a fractional cut lies between two whole vertices, so it's
+// never the furthest north or south.
+fn rounded_outward(point: Point) -> Patch {
+  claim result.lons == (point.lon, point.lon)
+  claim every south: Latitude {
+    every north: Latitude {
+      is_between(south, north, point.lat) == (south <= result.lats.0 and result.lats.1 <= north)
+    }
+  }
+
+  (above, below) = (point.lat.numerator, point.lat.denominator)
+  Patch { lons: (point.lon, point.lon), lats: (above.floor_div(below), above.ceil_div(below)) }
+}
+
+fn patches_of(piece: Piece) -> List<Patch> {
+  claim every box: Bounds { box.covers(result) == box.holds(piece) }
+
+  piece.outer.map(rounded_outward)
+}
+
+pub fn Bounds.around(all: [Piece]) -> Bounds {
+  claim every piece in all { result.holds(piece) }
+  claim every other: Bounds {
+    if every piece in all { other.holds(piece) } { result.is_as_tight_as(other) }
+  }
+
+  Bounds.covering(all.map(patches_of))
 }
