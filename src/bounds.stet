@@ -67,7 +67,8 @@ fn narrowest_arc(extents: [Extent]) -> Arc {
   if wrapped is some(arc) and arc.width() < flat.width() { arc } else { flat }
 }
 
-// A position that may lie between grid lines, with each coordinate rounded down and up.
+// A rectangle that doesn't wrap. It stands for a position that may lie between grid lines, with
+// each coordinate rounded down and up, or for all the positions of one piece or polygon.
 pub data Patch { lons: (Longitude, Longitude), lats: (Latitude, Latitude) } where lons.0 <= lons.1
 
 // A polygon covers the longitudes from its least to its greatest, so like a piece it doesn't wrap.
@@ -82,38 +83,61 @@ spec fn Bounds.covers(self, polygon: [Patch]) -> Bool {
     and every patch in polygon { @south <= patch.lats.0 and patch.lats.1 <= @north }
 }
 
-fn extent_of(polygon: [Patch]) -> Extent {
-  claim every arc: Arc { holds(arc, result) == arc.covers(polygon) }
-
-  west = polygon.map(patch => patch.lons.0).min() else panic("the polygon has positions")
-  east = polygon.map(patch => patch.lons.1).max() else panic("the polygon has positions")
-  Extent { west, east }
+spec fn Bounds.covers_patch(self, patch: Patch) -> Bool {
+  holds(@arc, Extent { west: patch.lons.0, east: patch.lons.1 })
+    and @south <= patch.lats.0
+    and patch.lats.1 <= @north
 }
 
-fn latitudes_of(polygon: [Patch]) -> (Latitude, Latitude) {
-  claim every south: Latitude {
-    every north: Latitude {
-      (every patch in polygon { south <= patch.lats.0 and patch.lats.1 <= north })
-        == (south <= result.0 and result.1 <= north)
+spec fn is_within(inner: Patch, outer: Patch) -> Bool {
+  outer.lons.0 <= inner.lons.0
+    and inner.lons.1 <= outer.lons.1
+    and outer.lats.0 <= inner.lats.0
+    and inner.lats.1 <= outer.lats.1
+}
+
+// The least patch that holds those of all the positions.
+fn hull_of<T>(positions: [T], patch_of: fn(T) -> Patch) -> Patch {
+  claim every position in positions { is_within(patch_of(position), result) }
+  claim any position in positions { patch_of(position).lons.0 == result.lons.0 }
+  claim any position in positions { patch_of(position).lons.1 == result.lons.1 }
+  claim any position in positions { patch_of(position).lats.0 == result.lats.0 }
+  claim any position in positions { patch_of(position).lats.1 == result.lats.1 }
+
+  var hull = patch_of(positions[0])
+  for position in positions {
+    patch = patch_of(position)
+    hull = Patch {
+      lons: (min(hull.lons.0, patch.lons.0), max(hull.lons.1, patch.lons.1)),
+      lats: (min(hull.lats.0, patch.lats.0), max(hull.lats.1, patch.lats.1)),
     }
   }
 
-  range_of(polygon.map(patch => patch.lats))
-}
-
-fn range_of(ranges: [(Latitude, Latitude)]) -> (Latitude, Latitude) {
-  claim every range in ranges { result.0 <= range.0 and range.1 <= result.1 }
-  claim any range in ranges { range.0 == result.0 }
-  claim any range in ranges { range.1 == result.1 }
-
-  least = ranges.min_by(range => range.0) else panic("there are vertices")
-  most = ranges.max_by(range => range.1) else panic("there are vertices")
-  (least.0, most.1)
+  hull
 }
 
 // It's no wider than the other box, and reaches no further south or north.
 pub spec fn Bounds.is_as_tight_as(self, other: Bounds) -> Bool {
   @arc.width() <= other.arc.width() and other.south <= @south and @north <= other.north
+}
+
+// The tightest box around the hulls of some pieces or polygons.
+fn tightest_box(hulls: [Patch]) -> Bounds {
+  claim every hull in hulls { result.covers_patch(hull) }
+  claim every other: Bounds {
+    if every hull in hulls { other.covers_patch(hull) } { result.is_as_tight_as(other) }
+  }
+
+  south = hulls.map(hull => hull.lats.0).min() else panic("there's a piece or a polygon")
+  north = hulls.map(hull => hull.lats.1).max() else panic("there's a piece or a polygon")
+  arc = narrowest_arc(hulls.map(hull => Extent { west: hull.lons.0, east: hull.lons.1 }))
+  Bounds { arc, south, north }
+}
+
+fn hull_of_polygon(polygon: [Patch]) -> Patch {
+  claim every box: Bounds { box.covers_patch(result) == box.covers(polygon) }
+
+  hull_of(polygon, patch => patch)
 }
 
 // Each polygon is given as the positions of all its rings, which may be flat or tangled.
@@ -124,8 +148,7 @@ pub fn Bounds.covering(polygons: [List<Patch>]) -> Bounds {
     if every polygon in polygons { other.covers(polygon) } { result.is_as_tight_as(other) }
   }
 
-  (south, north) = range_of(polygons.map(polygon => latitudes_of(polygon)))
-  Bounds { arc: narrowest_arc(polygons.map(polygon => extent_of(polygon))), south, north }
+  tightest_box(polygons.map(polygon => hull_of_polygon(polygon)))
 }
 
 // A piece doesn't wrap, so if the arc does, the whole piece has to be in one of its two parts.
@@ -157,10 +180,10 @@ fn rounded_outward(point: Point) -> Patch {
   Patch { lons: (point.lon, point.lon), lats: (above.floor_div(below), above.ceil_div(below)) }
 }
 
-fn patches_of(piece: Piece) -> List<Patch> {
-  claim every box: Bounds { box.covers(result) == box.holds(piece) }
+fn hull_of_piece(piece: Piece) -> Patch {
+  claim every box: Bounds { box.covers_patch(result) == box.holds(piece) }
 
-  piece.outer.map(rounded_outward)
+  hull_of(piece.outer, rounded_outward)
 }
 
 pub fn Bounds.around(all: [Piece]) -> Bounds {
@@ -169,5 +192,5 @@ pub fn Bounds.around(all: [Piece]) -> Bounds {
     if every piece in all { other.holds(piece) } { result.is_as_tight_as(other) }
   }
 
-  Bounds.covering(all.map(patches_of))
+  tightest_box(all.map(hull_of_piece))
 }
